@@ -1,0 +1,91 @@
+// Every attempt at a lesson, as a tree of turns that only grows. It has a root for each different
+// opening that the lesson has had.
+import ./story { Turn, is_same_turn }
+import ./variable { Pattern }
+
+// A point's number is its position in the tree's list, which is the order of recording.
+pub data Point { parent: Size?, turn: Turn }
+
+pub type Tree { pub readonly points: List<Point> = [] }
+  claim every at, point in @points { can_be_at(point, at) }
+
+  // No point is ever removed, changed or renumbered.
+  claim every method { @points.starts_with(old @points) }
+
+// A point comes after its parent, and has an answer unless it's a root.
+pub fn can_be_at(point: Point, number: Int) -> Bool {
+  match point.parent {
+    some(parent) => parent < number and point.turn.answer is not none
+    none => point.turn.answer is none
+  }
+}
+
+pub fn Tree.new() -> Tree { Tree {} }
+
+pub fn Tree.add(edit self, take point: Point) {
+  require can_be_at(point, @points.size)
+  claim @points == old @points + [old point]
+
+  @points.push(point)
+}
+
+// Returns the point that this turn leads to from `parent`. If the turn is new there, as when an
+// answer gets a different reply than it used to, that's a new point beside the old ones.
+pub fn Tree.record(edit self, parent: Size?, turn: Turn, patterns: [Pattern]) -> Size {
+  require can_be_at(Point { parent, turn }, @points.size)
+  claim result < @points.size and @points[result].parent == parent
+  claim is_same_turn(@points[result].turn, turn, patterns)
+
+  for number, point in @points {
+    if point.parent == parent and is_same_turn(point.turn, turn, patterns) { return number }
+  }
+
+  @add(Point { parent, turn })
+  @points.size - 1
+}
+
+// Returns the points from a root down to this one.
+pub fn Tree.path_to(self, number: Size) -> List<Size> {
+  require number < @points.size
+  claim result.last() == number
+  claim every step in result { step < @points.size }
+  claim @points[result[0]].parent is none
+  claim every at in 1..result.size { @points[result[at]].parent == result[at - 1] }
+
+  var path: List<Size> = [number], top = number
+  while @points[top].parent is some(parent) {
+    invariant path.last() == top
+    invariant every at in 1..path.size { @points[path[at - 1]].parent == path[at] }
+
+    path.push(parent)
+    top = parent
+  }
+
+  path.reversed()
+}
+
+pub fn Tree.story_of(self, number: Size) -> List<Turn> {
+  require number < @points.size
+
+  @path_to(number).map(step => @points[step].turn)
+}
+
+// Returns each point's children, oldest first.
+pub fn Tree.children(self) -> List<List<Size>> {
+  var children = List.filled(@points.size, List<Size>())
+  for number, point in @points {
+    if point.parent is some(parent) { children[parent].push(number) }
+  }
+
+  children
+}
+
+// Returns the last point of each branch.
+pub fn Tree.tips(self) -> List<Size> {
+  var tips = List<Size>()
+  for number, below in @children() {
+    if below.is_empty() { tips.push(number) }
+  }
+
+  tips
+}

@@ -1,0 +1,24 @@
+import ./samples { cafe, turn }
+
+test "paths, stories and tips" {
+  tree = cafe()
+  expect tree.path_to(0) == [0] and tree.path_to(3) == [0, 1, 3]
+  expect tree.story_of(4).map(each => each.answer) == [none, "coffee"]
+  expect tree.tips() == [2, 3, 4]
+  expect Tree.new().tips().is_empty()
+}
+
+test "a turn that's already recorded leads to the same point" {
+  var tree = cafe()
+  expect tree.record(0, turn("coffee", "coffee\nSugar?\n> "), []) == 4
+  expect tree.record(0, turn("coffee", "coffee\nCream?\n> "), [Pattern.parse("\{word}?")]) == 4
+  expect tree.points == cafe().points
+}
+
+test "a different reply, place or opening makes a new point, and the old one stays" {
+  var tree = cafe()
+  expect tree.record(0, turn("coffee", "coffee\nCream?\n> "), []) == 5
+  expect tree.record(3, turn("coffee", "coffee\nSugar?\n> "), []) == 6
+  expect tree.record(none, turn(none, "Good morning!\n> "), []) == 7
+  expect tree.points[..5] == cafe().points
+}
