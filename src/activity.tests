@@ -1,0 +1,30 @@
+// test/players.py tries this module on real processes.
+
+fn judge_roles(roles: [Role]) -> Activity {
+  judge(roles.map(role => Thread { id: 1, role, sleeps: 0 }))
+}
+
+test "a player is surely waiting only if nothing else can wake it" {
+  expect judge_roles([:resting, :reading]) == :waiting
+  expect judge_roles([:reading, :working]) == :maybe_waiting
+  expect judge_roles([:listening]) == :maybe_waiting
+  expect judge_roles([:resting, :working]) == :busy
+  expect judge_roles([]) == :busy
+}
+
+test "a thread's role depends on what it waits for" {
+  expect role_of_input([:other, :terminal], false) == :reading
+  expect role_of_input([:terminal], true) == :listening
+  expect role_of_input([:terminal, :socket], false) == :listening
+  expect role_of_input([:other], false) == :resting
+  expect role_of_input([:socket], false) == :working
+  expect role_of_input([], true) == :working
+}
+
+test "a field of the status is found by its whole name" {
+  status =
+    "Name:\tsh\nState:\tS (sleeping)\nnonvoluntary_ctxt_switches:\t9\nvoluntary_ctxt_switches:\t4\n"
+  expect status_field(status, "State") == "S"
+  expect status_field(status, "voluntary_ctxt_switches") == "4"
+  expect status_field(status, "PPid") is none
+}
