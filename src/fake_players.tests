@@ -1,0 +1,57 @@
+// A stand-in for a lesson, for the tests of everything above the port Players.
+import ./players { CopyId, News, Players }
+import ./story { Answer, Reply }
+
+pub data FakeCopy {
+  script: Map<Text, Text>,
+  answers: List<Text> = [],
+  is_replying: Bool = true,
+  unprompted: Text = "",  // what it prints at its next poll, while it's waiting
+}
+
+// A copy says which answers it has had, as in "after a b>", and exits after the answer "bye".
+// `script` has other replies, by the answers that lead to them. Each copy gets it as it starts.
+// A # in one stands for the number of the copy.
+pub data FakePlayers {
+  script: Map<Text, Text> = Map(),
+  running: Map<CopyId, FakeCopy> = Map(),
+  started_count: Int = 0,
+}
+
+fn FakePlayers.find(self, id: CopyId) -> edit FakeCopy {
+  @running.get(id) else panic("a stopped copy was used")
+}
+
+pub FakePlayers is Players {
+  fn start(edit self) -> Players.start {
+    @started_count += 1
+    @running[CopyId(@started_count)] = FakeCopy { script: @script }
+    :started(CopyId(@started_count))
+  }
+
+  fn send(edit self, id: CopyId, answer: Answer) -> Players.send {
+    edit fake = @find(id)
+    if fake.is_replying { panic("an answer was sent in the middle of a reply") }
+    fake.answers.push(answer)
+    fake.is_replying = true
+    :sent
+  }
+
+  fn poll(edit self, id: CopyId) -> Players.poll {
+    edit fake = @find(id)
+    if not fake.is_replying {
+      return :heard(News { text: replace(edit fake.unprompted, "").into_bytes(), reply: none })
+    }
+
+    fake.is_replying = false
+    answers = fake.answers.join(" ")
+    text = (fake.script.get(answers) else "after {answers}>").replace("#", "{Int(id)}").into_bytes()
+    reply = Reply { text, ending: if fake.answers.last() == "bye" { :exited(0) } else { :asks } }
+    :heard(News { text, reply })
+  }
+
+  fn stop(edit self, id: CopyId) -> Players.stop {
+    _ = @running.swap_remove(id) else panic("a copy was stopped twice")
+    :stopped
+  }
+}

@@ -1,0 +1,151 @@
+// One copy of a lesson's player, running on a pseudo-terminal.
+import exec
+import net
+import system
+import tasks
+import ./activity { Thread }
+import ./players { News }
+import ./settings { Settings }
+import ./story { Answer, Ending, Reply }
+import ./syscalls { Processor }
+import ./trouble { Interrupted, Trouble }
+
+// This stands for the copy's folder in a reply, since no two copies have the same one.
+const folder_placeholder = "<copy>"
+
+pub type Player {
+  child: exec.Child,
+  terminal: net.ConnId,
+  folder: Text,
+  settings: Settings,
+  processor: Processor?,
+  text: List<u8> = [],  // all that it has printed since its last reply ended
+  is_replying: Bool = true,
+  asked_at: MonotonicTime,
+  active_at: MonotonicTime,         // when it was last seen to print or to be busy
+  last_readers: List<Thread> = [],  // the threads that were waiting when its last reply ended
+}
+
+// Every copy gets the same kind of terminal, so that a story doesn't depend on the designer's.
+fn start_options(folder: Path) -> exec.Start {
+  var modes = exec.TerminalModes {}
+  modes.set([:onlcr], false)  // Lines end in a plain LF.
+
+  exec.Start {
+    input: :terminal,
+    output: :terminal,
+    error: :terminal,
+    rows: 24,
+    columns: 80,
+    terminal_modes: modes,
+    group: :tree(0s),
+    folder: "{folder}/lesson",
+    settings: [
+      exec.EnvVar { name: "TERM", value: "xterm" },
+      exec.unset("COLUMNS"),
+      exec.unset("LINES"),
+      exec.any_env("HOME", "{folder}/home"),
+      exec.any_env("TMPDIR", "{folder}/tmp"),
+      exec.unset("XDG_*"),
+    ],
+  }
+}
+
+// `folder` is absolute, and has the folders lesson, home and tmp in it.
+pub fn Player.start(folder: Path, settings: Settings, processor: Processor?) -> Player {
+  program = settings.player[0]
+  command = exec.any_program(program, settings.player[1..])
+  child = match exec.start(command, start_options(folder)) {
+    :started(started) => started
+    :not_runnable => fail Trouble { message: "can't start {program}: it isn't a program" }
+    :failed(:canceled) => fail Interrupted {}
+    :failed(reason) => fail Trouble { message: "can't start {program}: {reason}" }
+  }
+
+  terminal = Exec.stream(child, :input) else panic("the input is a terminal")
+  now = Clock.monotonic()
+  Player { child, terminal, folder: "{folder}", settings, processor, asked_at: now, active_at: now }
+}
+
+pub fn Player.send(edit self, answer: Answer) {
+  @is_replying = true
+  @asked_at = Clock.monotonic()
+  @active_at = @asked_at
+
+  // If it has exited or stopped reading, the next polls find that out.
+  _ = tasks.limit_waits(@settings.timeout, () => Net.write(@terminal, "{answer}\r"))
+}
+
+// Reads all that it has printed, or enough to know that it's too much.
+fn Player.drain(edit self) {
+  while @text.size <= @settings.max_reply_bytes {
+    :ok(count) = Net.read_some(@terminal, edit @text, 1 << 16) else return
+    if count == 0 { return }
+    @active_at = Clock.monotonic()
+  }
+}
+
+fn Player.is_asking(edit self) -> Bool {
+  pid = Exec.pid(@child)
+  threads = activity.observe(pid, @processor) else []
+  readers = threads.filter(thread => thread.role is :reading | :listening)
+  is_asking = match activity.judge(threads) {
+    :busy => {
+      @active_at = Clock.monotonic()
+      false
+    }
+
+    // The terminal passes an answer on a moment after it's written, so readers that haven't woken
+    // since the last reply are still waiting for that one. And one thread can wake another while
+    // they're being read, so it takes two observations to know that all were asleep at once.
+    :waiting if readers != @last_readers => activity.observe(pid, @processor) == threads
+    :waiting | :maybe_waiting => Clock.monotonic() - @active_at >= @settings.quiet
+  }
+
+  if is_asking { @last_readers = readers }
+
+  is_asking
+}
+
+fn Player.exit_status(self) -> Ending {
+  match exec.wait_for_end(@child) {
+    :exited(code) => :exited(code)
+    :killed(signal) => :killed(signal)
+    :timed_out => fail Interrupted {}
+    :gone => panic("a player isn't polled once it has ended")
+  }
+}
+
+fn Player.find_ending(edit self) -> Ending? {
+  @drain()
+  ending: Ending? = if Exec.has_ended(@child) {
+    @exit_status()
+  } else if not @is_replying {
+    none
+  } else if @is_asking() {
+    :asks
+  } else if Clock.monotonic() - @asked_at >= @settings.timeout {
+    :timed_out
+  } else {
+    none
+  }
+
+  @drain()  // It may have printed more before it got there.
+  if @text.size > @settings.max_reply_bytes { :too_long } else { ending }
+}
+
+pub fn Player.poll(edit self) -> News {
+  known_size = @text.size
+  found = @find_ending()
+  @text.truncate(@settings.max_reply_bytes)
+  text = copy @text[known_size..]
+  ending = found else return News { text, reply: none }
+
+  if ending is :timed_out | :too_long { @stop() }
+  @is_replying = false
+  whole = replace(edit @text, []).replace(@folder, folder_placeholder)
+  News { text, reply: Reply { text: whole, ending } }
+}
+
+// Kills the player and every process that it has started.
+pub fn Player.stop(self) { _ = exec.stop(@child, :kill, 0s) }

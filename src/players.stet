@@ -1,0 +1,21 @@
+// How a session reaches the running copies of a lesson. src/stage.stet provides the real ones.
+import ./story { Answer, Reply }
+import ./trouble { Trouble }
+
+pub type CopyId = distinct Int
+
+// `text` is what a copy has printed since the last poll. `reply` is set when it has finished one,
+// and has all of that reply's text. A copy that ends between replies reports that as a reply too.
+pub data News { text: List<u8>, reply: Reply? }
+
+pub port Players {
+  // Starts a copy on clean files. Its first reply is its opening.
+  start() within forever -> started(CopyId) | failed(Trouble)
+  send(id: CopyId, answer: Answer) within forever -> sent
+
+  // Doesn't wait for the copy to print or finish anything.
+  poll(id: CopyId) within forever -> heard(News) | failed(Trouble)
+
+  // Kills the copy, and removes its files.
+  stop(id: CopyId) within forever -> stopped
+}

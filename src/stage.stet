@@ -1,0 +1,77 @@
+// Runs real copies of a lesson, each in a folder of its own.
+import io
+import system
+import unix
+import ./lesson_files
+import ./player { Player }
+import ./players { CopyId, Players }
+import ./settings { Settings }
+import ./story { Answer }
+import ./syscalls { Processor }
+import ./trouble { Interrupted, Trouble }
+
+pub type Stage {
+  lesson: Path,
+  scratch: Path,
+  settings: Settings,
+  running: Map<CopyId, Player> = Map(),
+  started_count: Int = 0,
+}
+
+// `scratch` is an empty folder for the copies.
+pub fn Stage.new(lesson: Path, scratch: Path, settings: Settings) -> Stage {
+  // A player knows its folder by this path, and may print it.
+  Stage { lesson, scratch: system.any_path(io.real_path(scratch)), settings }
+}
+
+fn this_processor() -> Processor? {
+  if Process.uname(:machine) is :ok(name) { Processor.from_name(name) } else { none }
+}
+
+// The names have one length, so none begins another, and text that's wrapped around one is stable.
+fn Stage.folder_of(self, id: CopyId) -> Path { system.any_path("{@scratch}/{Int(id).zero_pad(9)}") }
+
+fn Stage.player(self, id: CopyId) -> edit Player {
+  @running.get(id) else panic("a copy isn't used once it has been stopped")
+}
+
+fn Stage.start_copy(edit self) -> CopyId {
+  id = CopyId(@started_count)
+  @started_count += 1
+  folder = @folder_of(id)
+  lesson_files.copy_lesson(@lesson, "{folder}/lesson")
+  io.make_folders("{folder}/home", durable: false)
+  io.make_folders("{folder}/tmp", durable: false)
+  @running[id] = Player.start(folder, @settings, this_processor())
+  id
+}
+
+pub Stage is Players {
+  fn start(edit self) -> Players.start {
+    :started(@start_copy()) catch e {
+      match e {
+        Trouble(trouble) => :failed(trouble)
+        Interrupted(_) | io.Error(io.Error { reason: :canceled, .. }) => :canceled
+        io.Error(error) => :failed(Trouble { message: "can't copy the lesson: {error}" })
+      }
+    }
+  }
+
+  fn send(edit self, id: CopyId, answer: Answer) -> Players.send {
+    @player(id).send(answer)
+    :sent
+  }
+
+  fn poll(edit self, id: CopyId) -> Players.poll {
+    :heard(@player(id).poll()) catch Interrupted(_) { :canceled }
+  }
+
+  fn stop(edit self, id: CopyId) -> Players.stop {
+    @player(id).stop()
+    _ = @running.swap_remove(id)
+
+    // What can't be removed now is tried again with the whole scratch folder, and reported then.
+    io.remove_tree(@folder_of(id), durable: false) catch _ {}
+    :stopped
+  }
+}
