@@ -24,6 +24,10 @@ pub fn Stage.new(lesson: Path, scratch: Path, settings: Settings) -> Stage {
   Stage { lesson, scratch: system.any_path(io.real_path(scratch)), settings }
 }
 
+pub fn Stage.stop_all(self) {
+  for _, running in @running { running.stop() }
+}
+
 fn this_processor() -> Processor? {
   if Process.uname(:machine) is :ok(name) { Processor.from_name(name) } else { none }
 }

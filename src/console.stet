@@ -1,0 +1,122 @@
+// The play command's loop, which reads the designer's lines and acts on them.
+import tasks
+import ./journal { Journal }
+import ./outline
+import ./request { Request }
+import ./screen { Screen }
+import ./session { Session }
+import ./story { Answer }
+import ./tree { Tree }
+import ./trouble { Interrupted, Trouble }
+import ./variable { Pattern }
+
+// How often the live copy is polled while the designer is thinking.
+const idle_poll_interval = 100ms
+
+type Keyboard { unread: List<u8> = [], is_closed: Bool = false }
+
+fn Keyboard.wait(edit self, limit: Duration) {
+  match tasks.limit_waits(limit, () => Stdin.read(4096)) {
+    :ok(bytes) => @unread.extend(bytes)
+    :closed => @is_closed = true
+    :timed_out => {}
+    :canceled | :malformed => fail Interrupted {}
+    :failed(reason) => fail Trouble { message: "can't read standard input: {reason}" }
+  }
+}
+
+fn Keyboard.next_line(edit self) -> List<u8>? {
+  (line, rest) = @unread.cut('\n')
+  if rest is none and (line.is_empty() or not @is_closed) { return none }
+
+  whole = copy (line.strip_suffix("\r") else line)
+  @unread = copy (rest else [])
+  whole
+}
+
+// Shows a piece of a reply at once. Output that fails is noticed by the loop's own flush.
+fn stream(edit screen: Screen, text: [u8]) {
+  screen.show_player(text)
+  screen.flush() catch _ {}
+}
+
+fn say_if_ended(edit screen: Screen, session: Session) {
+  ending = session.tree.points[session.point].turn.reply.ending
+  if ending is not :asks {
+    screen.say("point {session.point}: the player {outline.describe_ending(ending)}")
+  }
+}
+
+fn answer(edit session: Session, edit screen: Screen, text: Answer) {
+  was_late = session.live.has_moved_on
+  screen.expect_echo(text)
+  session.answer(text, piece => stream(edit screen, piece))
+  if was_late {
+    screen.say("the player printed more after it seemed to be waiting, so this turn may not replay")
+  }
+
+  say_if_ended(edit screen, session)
+}
+
+fn act(edit session: Session, edit screen: Screen, wanted: Request) {
+  match wanted {
+    :answer(_) if session.live.phase is :over => screen.say("the player has ended")
+    :answer(text) => answer(edit session, edit screen, text)
+    :tree => screen.show(outline.draw(session.tree, session.point))
+    :help => screen.show(request.help)
+    :quit => {}
+  }
+}
+
+// Returns false if the line ends the session.
+fn handle_line(edit session: Session, edit screen: Screen, line: [u8]) -> Bool {
+  wanted = request.parse(line) catch refusal {
+    screen.note_typed(line)
+    screen.say(refusal.message)
+    return true
+  }
+
+  if wanted is not :answer(_) or session.live.phase is :over { screen.note_typed(line) }
+  act(edit session, edit screen, wanted) catch Trouble(trouble) { screen.say(trouble.message) }
+  wanted is not :quit
+}
+
+fn prompt(session: Session, edit screen: Screen) {
+  if session.live.phase is :over { screen.prompt_for_command() } else { screen.prompt_for_answer() }
+}
+
+fn watch_live(edit session: Session, edit screen: Screen) {
+  if session.live.phase is :over { return }
+
+  screen.show_player(session.poll_live())
+  if session.live.phase is :over {
+    screen.say("the player ended while it was waiting for an answer")
+    prompt(session, edit screen)
+  }
+}
+
+// Returns none at the end of the input.
+fn wait_for_line(edit session: Session, edit screen: Screen, edit keyboard: Keyboard) -> List<u8>? {
+  loop {
+    watch_live(edit session, edit screen)
+    screen.flush()
+    if keyboard.next_line() is some(line) { return line }
+    if keyboard.is_closed { return none }
+    keyboard.wait(idle_poll_interval)
+  }
+}
+
+pub fn play(edit journal: Journal, take tree: Tree, patterns: [Pattern]) {
+  var screen = Screen.new(), keyboard = Keyboard {}
+  screen.say(":help lists the commands")
+  var session = Session.open(tree, patterns, piece => stream(edit screen, piece))
+  say_if_ended(edit screen, session)
+  loop {
+    journal.catch_up(session.tree)
+    prompt(session, edit screen)
+    line = wait_for_line(edit session, edit screen, edit keyboard) else break
+    if not handle_line(edit session, edit screen, line) { break }
+  }
+
+  screen.close()
+}

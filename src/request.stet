@@ -1,0 +1,33 @@
+// What a line that the designer types asks for.
+import ./story { Answer }
+import ./trouble { Trouble }
+
+pub type Request = answer(Answer) | tree | help | quit
+
+pub const help = """
+  A line is an answer unless it starts with a colon. To answer with a colon, type two.
+    :tree            list every point
+    :quit            end the session (so does Ctrl-D)
+
+  """
+
+fn parse_answer(line: Str) -> Request {
+  answer = Answer.of(line) else fail Trouble {
+    message: "an answer has to be at most {story.max_answer_bytes} bytes, with no control characters",
+  }
+
+  :answer(answer)
+}
+
+pub fn parse(bytes: [u8]) -> Request {
+  line = bytes.utf8() else fail Trouble { message: "that line isn't UTF-8" }
+  command = line.strip_prefix(":") else return parse_answer(line)
+  if command.starts_with(":") { return parse_answer(command) }
+
+  match command.words().list() {
+    ["tree"] => :tree
+    ["help"] => :help
+    ["quit"] => :quit
+    else => fail Trouble { message: "that isn't a command; :help lists them" }
+  }
+}

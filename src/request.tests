@@ -1,0 +1,11 @@
+test "a line is an answer, exactly as it was typed, unless it has a colon" {
+  line = each("", " yes ", "tree", " :tree")
+  expect parse(line) == :answer(line)
+  expect parse("::)") == :answer(":)")
+  expect parse(":tree ") == :tree
+}
+
+test "what can't be sent or understood is refused" {
+  expect parse(each(":", ":)", ":tree 1", "up\u{1b}[A")) fails Trouble { .. }
+  expect parse([255]) fails Trouble { message: "that line isn't UTF-8" }
+}

@@ -1,0 +1,104 @@
+"""Helpers for the scripts in this folder, which run the built program on real players."""
+import json
+import os
+import pty
+import select
+import subprocess
+import sys
+import tempfile
+import time
+
+PROGRAM = os.environ["PROGRAM"]
+PYTHON = os.path.realpath(sys.executable)
+SCRATCH = os.path.realpath(tempfile.mkdtemp(prefix="scratch-", dir="."))
+ENV = {**os.environ, "TMPDIR": SCRATCH}
+GREETING = "[takeback] :help lists the commands\n"
+
+
+def write(folder, name, text):
+    with open(os.path.join(folder, name), "w") as file:
+        file.write(text)
+
+
+def lesson(source, interpreter=("sh",), **settings):
+    """Makes a lesson whose player is this script, and returns its folder."""
+    folder = os.path.abspath(tempfile.mkdtemp(prefix="lesson-", dir="."))
+    write(folder, "player", source)
+    write(folder, "takeback.json", json.dumps({"player": [*interpreter, "player"], **settings}))
+    return folder
+
+
+def run(*arguments, lines=(), code=0):
+    typed = "".join(line + "\n" for line in lines).encode()
+    done = subprocess.run([PROGRAM, *arguments], input=typed, capture_output=True, env=ENV)
+    output = (done.stdout + done.stderr).decode(errors="replace")
+    assert done.returncode == code, f"exit code {done.returncode}:\n{output}"
+    return output
+
+
+def play(folder, *lines):
+    return run("play", folder, lines=lines).removeprefix(GREETING)
+
+
+def same(actual, expected):
+    assert actual == expected, f"expected:\n{expected!r}\nbut got:\n{actual!r}"
+
+
+def has(output, expected):
+    assert expected in output, f"expected {expected!r} in:\n{output}"
+
+
+def processes():
+    """Returns the ids of the processes that are running in a copy of a lesson."""
+    found = []
+    for pid in filter(str.isdigit, os.listdir("/proc")):
+        try:
+            if os.readlink(f"/proc/{pid}/cwd").startswith(SCRATCH):
+                found.append(int(pid))
+        except OSError:
+            pass  # It has exited, or isn't ours.
+    return found
+
+
+def eventually(condition):
+    deadline = time.monotonic() + 30
+    while not condition():
+        assert time.monotonic() < deadline, "it never happened"
+        time.sleep(0.02)
+
+
+class Sitting:
+    """The play command on a terminal, as a designer would run it."""
+
+    def __init__(self, folder):
+        self.terminal, other_side = pty.openpty()
+        self.process = subprocess.Popen(
+            [PROGRAM, "play", folder], stdin=other_side, stdout=other_side, stderr=other_side, env=ENV
+        )
+        os.close(other_side)
+
+    def read_until(self, ending):
+        seen = b""
+        while not seen.replace(b"\r", b"").endswith(ending.encode()):
+            ready, _, _ = select.select([self.terminal], [], [], 30)
+            assert ready, f"expected {ending!r} after {seen!r}"
+            seen += os.read(self.terminal, 1)
+        return seen.decode().replace("\r", "")
+
+    def type(self, line, until):
+        os.write(self.terminal, line.encode() + b"\n")
+        return self.read_until(until)
+
+    def quit(self):
+        os.write(self.terminal, b"\x04")
+        same(self.process.wait(30), 0)
+
+
+def run_tests(names):
+    """Runs each test, and checks that it leaves no process and no copy behind."""
+    for name, test in list(names.items()):
+        if name.startswith("test_"):
+            print(name, flush=True)
+            test()
+            same(processes(), [])
+            same(os.listdir(SCRATCH), [])

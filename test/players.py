@@ -1,0 +1,133 @@
+#!/usr/bin/env python3
+"""Where a reply ends, with real players that wait for input in different ways."""
+import signal
+
+from harness import *
+
+# Each player pauses in the middle of a reply, for longer than any silence that could end one.
+PAUSING = """
+import os, select, subprocess, sys, threading, time
+def poll(descriptor, timeout=None):
+    poller = select.poll(); poller.register(descriptor, select.POLLIN); poller.poll(timeout)
+def epoll(descriptor, timeout=None):
+    poller = select.epoll(); poller.register(descriptor, select.EPOLLIN); poller.poll(timeout)
+def in_thread(work):
+    thread = threading.Thread(target=work); thread.start(); thread.join()
+def spin():
+    until = time.monotonic() + 0.3
+    while time.monotonic() < until: pass
+pipe, _ = os.pipe()
+for turn in range(2):
+    os.write(1, b"Hmm, "); {pause}; os.write(1, b"well? ")
+    {wait}; os.read(0, 99)
+"""
+PAUSING_TREE = """\
+0 (start) → Hmm, well?
+1 "a" → Hmm, well?
+2 "b" →  [finished]
+"""
+
+
+def play_pausing(pause, wait, **settings):
+    folder = lesson(PAUSING.format(pause=pause, wait=wait), [PYTHON], **settings)
+    same(play(folder, "a", "b"), "Hmm, well? a\nHmm, well? b\n[takeback] point 2: the player finished\ntakeback> \n")
+    same(run("tree", folder), PAUSING_TREE)
+
+
+def test_a_pause_does_not_end_a_reply():
+    for pause in [
+        "time.sleep(0.3)",
+        "spin()",
+        "select.select([pipe], [], [], 0.3)",
+        "poll(pipe, 300)",
+        "epoll(pipe, 0.3)",
+        "subprocess.check_output(['sleep', '0.3'])",
+        "in_thread(lambda: time.sleep(0.3))",
+    ]:
+        play_pausing(pause, "pass", quiet_ms=1)
+
+
+def test_a_wait_for_the_terminal_ends_a_reply_without_any_silence():
+    for wait in [
+        "select.select([0, pipe], [], [])",
+        "poll(0)",
+        "epoll(0)",
+        "poll(os.open('/dev/tty', os.O_RDONLY))",
+        "in_thread(lambda: poll(0))",
+    ]:
+        play_pausing("pass", wait, quiet_ms=3_600_000)
+
+
+def test_silence_ends_a_reply_if_the_player_has_a_timer_too():
+    play_pausing("pass", "poll(0, 60000)")
+    play_pausing("threading.Thread(target=time.sleep, args=[60], daemon=True).start()", "pass")
+
+
+def test_a_child_may_do_the_reading():
+    folder = lesson('printf "Name? "; name=$(head -n 1); printf "Hi $name. Age? "; read age')
+    same(play(folder, "Ann"), "Name? Ann\nHi Ann. Age? \n")
+
+
+def test_an_answer_with_no_reply_is_still_a_turn():
+    folder = lesson("stty -echo; while read line; do :; done", quiet_ms=3_600_000)
+    play(folder, *["x"] * 200)
+    same(len(run("tree", folder).splitlines()), 201)
+
+
+def test_the_longest_answer_arrives_whole():
+    folder = lesson('stty -echo; while read line; do echo "${#line}"; done')
+    output = play(folder, "x" * 4095, "x" * 4096, "::x")
+    has(output, "4095\n")
+    has(output, "an answer has to be at most 4095 bytes, with no control characters\n2\n")
+
+
+def test_each_way_of_ending_is_recorded():
+    for source, settings, ending in [
+        ("exit 3", {}, "exited with code 3"),
+        ("kill -9 $$", {}, "was killed by signal 9"),
+        ("setsid sleep 99 & sleep 99", {"timeout_seconds": 1}, "was stopped for taking too long"),
+        ("yes", {}, "was stopped for printing too much"),
+    ]:
+        folder = lesson(source, **settings)
+        has(play(folder, "hello"), f"the player {ending}\ntakeback> hello\n[takeback] the player has ended")
+        has(run("tree", folder), f"[{ending}]")
+
+
+def test_a_player_that_cannot_start_is_not_recorded():
+    folder = lesson("", ["no-such-player"])
+    has(run("play", folder, code=2), "takeback: can't start no-such-player: no such file or folder")
+    same(run("tree", folder), "")
+
+
+def test_a_terminal_shows_each_answer_once():
+    for source, interpreter in [
+        ('printf "Name? "; read name; printf "Hi $name. Age? "; read age', ["sh"]),
+        ('read -e -p "Name? " name; read -e -p "Hi $name. Age? " age', ["bash"]),
+    ]:
+        sitting = Sitting(lesson(source, interpreter))
+        sitting.read_until("Name? ")
+        same(sitting.type("Ann", until="Age? ").count("Ann"), 2)
+        sitting.quit()
+
+
+def test_text_that_comes_unasked_is_shown():
+    source = 'printf "Name? "; read -t 2 name || { printf "Still there? "; read name; }; printf "Age? "; read age'
+    sitting = Sitting(lesson(source, ["bash"], quiet_ms=1))
+    sitting.read_until("Name? Still there? ")
+    sitting.type("Ann", until="so this turn may not replay\nAge? ")
+    sitting.quit()
+
+
+def test_a_signal_leaves_nothing_behind_but_the_attempts():
+    for stop in [signal.SIGINT, signal.SIGTERM, signal.SIGHUP]:
+        folder = lesson('printf "Name? "; read name; printf "Thinking"; sleep 99')
+        sitting = Sitting(folder)
+        sitting.read_until("Name? ")
+        has(run("play", folder, code=2), "another session is playing this lesson")
+        sitting.type("Ann", until="Thinking")
+        sitting.process.send_signal(stop)
+        same(sitting.process.wait(30), -stop)
+        same(run("tree", folder), "0 (start) → Name?\n")
+
+
+run_tests(globals())
