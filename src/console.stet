@@ -2,6 +2,7 @@
 import tasks
 import ./journal { Journal }
 import ./outline
+import ./report
 import ./request { Request }
 import ./screen { Screen }
 import ./session { Session }
@@ -58,10 +59,38 @@ fn answer(edit session: Session, edit screen: Screen, text: Answer) {
   say_if_ended(edit screen, session)
 }
 
+fn existing_point(session: Session, point: Size) -> Size {
+  if point >= session.tree.points.size { fail Trouble { message: "there's no point {point}" } }
+  point
+}
+
+fn earlier_point(session: Session, steps: Size) -> Size {
+  path = session.tree.path_to(session.point)
+  path.get(path.size - 1 - steps) else fail Trouble {
+    message: "this branch has {(path.size - 1).with_noun("answer", "answers")} to take back",
+  }
+}
+
+fn go(edit session: Session, edit screen: Screen, point: Size) {
+  if session.go(point) is some(found) {
+    screen.say("the lesson diverges at {report.name_point(session.tree, found.point)}")
+    screen.show(report.difference(session.tree, found, session.patterns))
+    screen.say("you're still at point {session.point}")
+    return
+  }
+
+  screen.say("you're at {report.name_point(session.tree, point)}")
+  screen.forget_prompt()
+  screen.show_player(report.spoken_text(session.last_turn()))
+  say_if_ended(edit screen, session)
+}
+
 fn act(edit session: Session, edit screen: Screen, wanted: Request) {
   match wanted {
     :answer(_) if session.live.phase is :over => screen.say("the player has ended")
     :answer(text) => answer(edit session, edit screen, text)
+    :back(steps) => go(edit session, edit screen, earlier_point(session, steps))
+    :go(point) => go(edit session, edit screen, existing_point(session, point))
     :tree => screen.show(outline.draw(session.tree, session.point))
     :help => screen.show(request.help)
     :quit => {}

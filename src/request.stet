@@ -2,10 +2,12 @@
 import ./story { Answer }
 import ./trouble { Trouble }
 
-pub type Request = answer(Answer) | tree | help | quit
+pub type Request = answer(Answer) | back(steps: Size) | go(point: Size) | tree | help | quit
 
 pub const help = """
   A line is an answer unless it starts with a colon. To answer with a colon, type two.
+    :back [COUNT]    take back the last answer, or that many
+    :go POINT        go to a point, on any branch
     :tree            list every point
     :quit            end the session (so does Ctrl-D)
 
@@ -19,12 +21,20 @@ fn parse_answer(line: Str) -> Request {
   :answer(answer)
 }
 
+fn parse_number(word: Str) -> Size {
+  if word.parse_digits(10) is some(digits) and Size.of(digits) is some(number) { return number }
+  fail Trouble { message: "expected a number, and not \"{word}\"" }
+}
+
 pub fn parse(bytes: [u8]) -> Request {
   line = bytes.utf8() else fail Trouble { message: "that line isn't UTF-8" }
   command = line.strip_prefix(":") else return parse_answer(line)
   if command.starts_with(":") { return parse_answer(command) }
 
   match command.words().list() {
+    ["back"] => :back(1)
+    ["back", steps] => :back(parse_number(steps))
+    ["go", point] => :go(parse_number(point))
     ["tree"] => :tree
     ["help"] => :help
     ["quit"] => :quit

@@ -3,9 +3,12 @@ test "a line is an answer, exactly as it was typed, unless it has a colon" {
   expect parse(line) == :answer(line)
   expect parse("::)") == :answer(":)")
   expect parse(":tree ") == :tree
+  expect parse(":back") == :back(1) and parse(":back 3") == :back(3) and parse(":go 0") == :go(0)
 }
 
 test "what can't be sent or understood is refused" {
-  expect parse(each(":", ":)", ":tree 1", "up\u{1b}[A")) fails Trouble { .. }
+  expect parse(
+    each(":", ":)", ":tree 1", ":go", ":go -1", ":back 99999999999999999999", "up\u{1b}[A")
+  ) fails Trouble { .. }
   expect parse([255]) fails Trouble { message: "that line isn't UTF-8" }
 }

@@ -58,9 +58,11 @@ pub fn Screen.show_player(edit self, text: [u8]) {
   @is_prompt_shown = true
 }
 
+pub fn Screen.forget_prompt(edit self) { @prompt.clear() }
+
 // Call this before an answer is sent.
 pub fn Screen.expect_echo(edit self, answer: Str) {
-  @prompt.clear()
+  @forget_prompt()
   if not @shows_typing { return }
 
   @echo = concat([answer, "\n"])

@@ -1,6 +1,7 @@
 import ./fake_players { FakePlayers }
 import ./players { Players }
 import ./samples { turn }
+import ./trouble { Trouble }
 
 with Players = FakePlayers {}
 
@@ -29,4 +30,41 @@ test "each answer and its reply is shown and recorded" {
 test "a later sitting follows the old branch until its answers differ" {
   session = play("a c", play("a b").tree)
   expect session.tree.path_to(session.point) == [0, 1, 3] and session.tree.tips() == [2, 3]
+}
+
+test "going back starts another copy, and a new answer there makes a new branch" {
+  var session = play("a b bye")
+  expect session.go(1) is none
+  expect Players.running.values().map(fake => fake.answers) == [["a"]]
+
+  session.say("c")
+  expect session.last_turn() == turn("c", "after a c>") and session.tree.tips() == [3, 4]
+  expect session.go(3) is none and session.live.phase is :over
+}
+
+test "a changed reply anywhere on the way keeps the designer where they were" {
+  var session = play("a b c")
+  (answers, point) = each(("", 0), ("a", 1), ("a b", 2))
+  Players.script[answers] = "What?"
+  expect session.go(2) is some(found) and found.point == point
+  expect session.point == 3 and Players.running.size == 1
+
+  session.say("d")
+  expect session.last_turn() == turn("d", "after a b c d>")
+}
+
+test "a reply that varies has to be declared" {
+  Players.script["a"] = "You're visitor #."
+  is_declared = each(true, false)
+  patterns = if is_declared { [Pattern.parse("visitor \{digits}")] } else { List<Pattern>() }
+  var session = Session.open(Tree.new(), patterns, _ => {})
+  session.say("a b")
+  expect (session.go(2) is none) == is_declared
+}
+
+test "a copy that fails on the way is stopped" {
+  var session = play("a b")
+  Players.poll.answer_next(:failed(Trouble { message: "no" }))
+  expect session.go(1) fails Trouble { message: "no" }
+  expect session.point == 2 and Players.running.size == 1
 }

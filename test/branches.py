@@ -1,0 +1,87 @@
+#!/usr/bin/env python3
+"""Going back and branching, with real players."""
+from harness import *
+
+# Lists the answers so far, as it has saved them in its folder, its home and its temporary folder.
+DIARY = """
+while printf '%s|%s|%s> ' "$(cat notes)" "$(cat ~/notes 2>&-)" "$(cat "$TMPDIR/notes" 2>&-)"; read line; do
+  for folder in . ~ "$TMPDIR"; do printf %s "$line" >> "$folder/notes"; done
+done
+"""
+
+
+def diary(**settings):
+    folder = lesson(DIARY, **settings)
+    write(folder, "notes", "-")
+    return folder
+
+
+def test_each_branch_has_its_own_files():
+    folder = diary()
+    same(
+        play(folder, "a", "b", ":back", "c", ":go 2", "d", ":back 3", ":back", ":go 9"),
+        """\
+-||> a
+-a|a|a> b
+-ab|ab|ab> :back
+[takeback] you're at point 1, after "a"
+-a|a|a> c
+-ac|ac|ac> :go 2
+[takeback] you're at point 2, after "b"
+-ab|ab|ab> d
+-abd|abd|abd> :back 3
+[takeback] you're at point 0, the opening
+-||> :back
+[takeback] this branch has 0 answers to take back
+-||> :go 9
+[takeback] there's no point 9
+-||> \n""",
+    )
+    same(open(f"{folder}/notes").read(), "-")
+    has(play(folder, ":go 3", "e"), "-ace|ace|ace> ")
+
+
+def test_a_link_into_the_lesson_leads_into_the_copy():
+    folder = lesson('while printf "$(cat notes)> "; read line; do printf $line >> link; done')
+    write(folder, "notes", "")
+    os.symlink(f"{folder}/notes", f"{folder}/link")
+    has(play(folder, "a", ":back", "b"), "> b\nb> ")
+    same(open(f"{folder}/notes").read(), "")
+
+
+def test_a_copy_keeps_modes_and_times():
+    folder = lesson("#!/bin/sh\nstat -c %Y player", interpreter=())
+    write(folder, "takeback.json", '{"player": ["./player"]}')
+    os.chmod(f"{folder}/player", 0o755)
+    os.utime(f"{folder}/player", (1234, 1234))
+    has(play(folder), "1234\n")
+
+
+def test_only_declared_text_may_vary():
+    source = 'echo "Ticket $$ in $PWD"; printf "Name? "; read name; printf "Age? "; read age'
+    has(play(lesson(source, variable=["Ticket {digits}"]), "Ann", ":back"), "you're at point 0")
+
+    output = play(lesson(source), "Ann", ":back", "30")
+    has(output, "[takeback] the lesson diverges at point 0, the opening\n  - Ticket ")
+    has(output, " in <copy>/lesson\n    Name? \n[takeback] you're still at point 1\nAge? 30\n")
+
+
+def test_an_ending_can_be_taken_back():
+    folder = lesson('printf "Name? "; read name; echo Bye')
+    has(play(folder, "Ann", ":back", "Bo"), "takeback> :back\n[takeback] you're at point 0, the opening\nName? Bo\nBye\n")
+
+
+def test_a_kill_loses_no_finished_turn():
+    folder = diary()
+    sitting = Sitting(folder)
+    sitting.read_until("> ")
+    sitting.type("a", until="a> ")
+    sitting.type(":back", until="-||> ")
+    sitting.process.kill()
+    sitting.process.wait()
+    eventually(lambda: not processes())
+    subprocess.run(f"rm -r '{SCRATCH}'/*", shell=True, check=True)  # Only a kill leaves these.
+    has(play(folder, ":go 1"), "you're at point 1")
+
+
+run_tests(globals())
