@@ -5,6 +5,7 @@ import sockets
 import system
 import ./console
 import ./journal { Journal }
+import ./launcher
 import ./outline
 import ./players { Players }
 import ./settings { Settings }
@@ -56,6 +57,8 @@ fn run(command: Command) -> u8 {
 }
 
 fn main() -> u8 {
+  if launcher.launch_if_asked() is some(failure_code) { return failure_code }
+
   command = cli.read<Command>("takeback") catch e { return cli.report(e) }
   (exit_code, received) = sockets.until_signal([:int, :term, :hup], 10s, () => run(command))
   if received is some(signal) { Signals.exit_with_signal(signal) }

@@ -4,6 +4,7 @@ import net
 import system
 import tasks
 import ./activity { Thread }
+import ./launcher
 import ./players { News }
 import ./settings { Settings }
 import ./story { Answer, Ending, Reply }
@@ -16,7 +17,7 @@ const folder_placeholder = "<copy>"
 pub type Player {
   child: exec.Child,
   terminal: net.ConnId,
-  folder: Text,
+  folder: Path,
   settings: Settings,
   processor: Processor?,
   text: List<u8> = [],  // all that it has printed since its last reply ended
@@ -46,25 +47,26 @@ fn start_options(folder: Path) -> exec.Start {
       exec.unset("LINES"),
       exec.any_env("HOME", "{folder}/home"),
       exec.any_env("TMPDIR", "{folder}/tmp"),
-      exec.unset("XDG_*"),
+      exec.unset("XDG_CACHE_HOME"),
+      exec.unset("XDG_CONFIG_HOME"),
+      exec.unset("XDG_DATA_HOME"),
+      exec.unset("XDG_STATE_HOME"),
     ],
   }
 }
 
 // `folder` is absolute, and has the folders lesson, home and tmp in it.
 pub fn Player.start(folder: Path, settings: Settings, processor: Processor?) -> Player {
-  program = settings.player[0]
-  command = exec.any_program(program, settings.player[1..])
-  child = match exec.start(command, start_options(folder)) {
+  child = match exec.start(launcher.command(folder, settings), start_options(folder)) {
     :started(started) => started
-    :not_runnable => fail Trouble { message: "can't start {program}: it isn't a program" }
+    :not_runnable => fail Trouble { message: "the player's command can't be run" }
     :failed(:canceled) => fail Interrupted {}
-    :failed(reason) => fail Trouble { message: "can't start {program}: {reason}" }
+    :failed(reason) => fail Trouble { message: "can't start a copy of the player: {reason}" }
   }
 
   terminal = Exec.stream(child, :input) else panic("the input is a terminal")
   now = Clock.monotonic()
-  Player { child, terminal, folder: "{folder}", settings, processor, asked_at: now, active_at: now }
+  Player { child, terminal, folder, settings, processor, asked_at: now, active_at: now }
 }
 
 pub fn Player.send(edit self, answer: Answer) {
@@ -108,6 +110,8 @@ fn Player.is_asking(edit self) -> Bool {
 }
 
 fn Player.exit_status(self) -> Ending {
+  if launcher.read_failure(@folder) is some(message) { fail Trouble { message } }
+
   match exec.wait_for_end(@child) {
     :exited(code) => :exited(code)
     :killed(signal) => :killed(signal)
@@ -143,7 +147,7 @@ pub fn Player.poll(edit self) -> News {
 
   if ending is :timed_out | :too_long { @stop() }
   @is_replying = false
-  whole = replace(edit @text, []).replace(@folder, folder_placeholder)
+  whole = replace(edit @text, []).replace(@folder.display(), folder_placeholder)
   News { text, reply: Reply { text: whole, ending } }
 }
 

@@ -13,6 +13,7 @@ data SettingsFile is Json {
   quiet_ms: Positive = 300,
   timeout_seconds: Positive = 30,
   max_reply_bytes: Size = 1 << 20,
+  confine: Bool = true,
 }
 
 pub data Settings {
@@ -21,6 +22,7 @@ pub data Settings {
   quiet: Duration,    // the silence that ends a reply, if the player may or may not be waiting
   timeout: Duration,  // the longest that a reply may take
   max_reply_bytes: Size,
+  is_confined: Bool,
 }
 
 fn invalid(reason: Str) -> Trouble { Trouble { message: "takeback.json: {reason}" } }
@@ -37,6 +39,7 @@ fn parse(contents: [u8]) -> Settings {
     quiet: Duration.from_ms(file.quiet_ms),
     timeout: Duration.from_seconds(file.timeout_seconds),
     max_reply_bytes: file.max_reply_bytes,
+    is_confined: file.confine,
   }
 }
 

@@ -1,7 +1,7 @@
 test "only the player has to be given" {
   settings = parse(`{"player": ["sh", "lesson.sh"]}`)
   expect settings.player == ["sh", "lesson.sh"] and settings.patterns.is_empty()
-  expect settings.quiet == 300ms and settings.timeout == 30s
+  expect settings.quiet == 300ms and settings.timeout == 30s and settings.is_confined
 }
 
 test "a mistake is refused, and not ignored" {

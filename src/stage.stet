@@ -67,7 +67,13 @@ pub Stage is Players {
   }
 
   fn poll(edit self, id: CopyId) -> Players.poll {
-    :heard(@player(id).poll()) catch Interrupted(_) { :canceled }
+    :heard(@player(id).poll()) catch e {
+      match e {
+        Trouble(trouble) => :failed(trouble)
+        Interrupted(_) | io.Error(io.Error { reason: :canceled, .. }) => :canceled
+        io.Error(error) => :failed(Trouble { message: "{error}" })
+      }
+    }
   }
 
   fn stop(edit self, id: CopyId) -> Players.stop {

@@ -49,6 +49,38 @@ def test_a_link_into_the_lesson_leads_into_the_copy():
     same(open(f"{folder}/notes").read(), "")
 
 
+def test_a_player_cannot_change_files_outside_its_copy():
+    folder, outside = lesson(""), lesson("precious")
+    os.symlink(outside, f"{folder}/shared")
+    changes = [
+        f"echo more >> {outside}/player",
+        f"echo new > {outside}/new",
+        f"echo new > {folder}/new",
+        "echo new > ../../new",
+        "echo more >> shared/player",
+        f"{PYTHON} -c 'import os; os.truncate(\"shared/player\", 0)'",
+        "ln shared/player twin",
+        "mv shared/player mine",
+        "rm shared/player",
+        "mkdir shared/new",
+    ]
+    write(folder, "player", "".join(f"({change}) 2>/dev/null || echo refused\n" for change in changes))
+    has(play(folder), "refused\n" * len(changes))
+    same(sorted(os.listdir(outside)), ["player", "takeback.json"])
+    same(open(f"{outside}/player").read(), "precious")
+
+
+def test_a_player_can_do_as_it_likes_inside_its_copy():
+    source = "mkdir a && echo x > a/b && mv a/b ~ && ln ~/b c && : > c && rm -r a c && echo done > /dev/tty"
+    has(play(lesson(source)), "done\n")
+
+
+def test_confinement_can_be_turned_off():
+    outside = lesson("")
+    play(lesson(f"echo new > {outside}/new", confine=False))
+    same(open(f"{outside}/new").read(), "new\n")
+
+
 def test_a_copy_keeps_modes_and_times():
     folder = lesson("#!/bin/sh\nstat -c %Y player", interpreter=())
     write(folder, "takeback.json", '{"player": ["./player"]}')

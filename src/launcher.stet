@@ -1,0 +1,53 @@
+// Each copy begins as a second run of this program, which gives up the right to write outside the
+// copy's folder and then turns into the player.
+import exec
+import io
+import system
+import ./kernel { Kernel }
+import ./settings { Settings }
+
+const confined_flag = "--launch-confined"
+const unconfined_flag = "--launch-unconfined"
+
+// These hold nothing that a later copy could read back.
+const writable_devices: List<Text> = [
+  "/dev/null", "/dev/zero", "/dev/tty", "/dev/ptmx", "/dev/pts", "/dev/snd",
+]
+
+const failure_code: u8 = 127
+
+pub fn command(folder: Path, settings: Settings) -> Command {
+  flag = if settings.is_confined { confined_flag } else { unconfined_flag }
+  words: List<Text> = [flag, "{folder}"]
+  exec.any_program("/proc/self/exe", words + settings.player)
+}
+
+// The launcher says here why it failed. On the terminal, that would be taken for an opening.
+fn failure_file(folder: Path) -> Path { "{folder}/launch-failure" }
+
+pub fn read_failure(folder: Path) -> Text? {
+  io.read_text(failure_file(folder)) catch io.Error { reason: :missing, .. } { return none }
+}
+
+// Returns only if it fails, with the reason.
+fn become_player(folder: Path, is_confined: Bool, program: Str, arguments: [Text]) -> Text {
+  if is_confined {
+    Kernel.forbid_writes_except(writable_devices + ["{folder}"]) catch e {
+      return "can't keep the player to its own files: {e.message} (see \"confine\" in README.md)"
+    }
+  }
+
+  "can't start {program}: {exec.replace(exec.any_program(program, arguments))}"
+}
+
+// Returns none, having done nothing, unless this run was started by `command`.
+pub fn launch_if_asked() -> u8? {
+  arguments = Env.args()
+  [flag, folder, program, ..] = arguments else return none
+  if flag != confined_flag and flag != unconfined_flag { return none }
+
+  words = arguments[3..].map(word => "{word}")
+  reason = become_player("{folder}", flag == confined_flag, program, words)
+  io.save(failure_file("{folder}"), reason, durable: false) catch _ { io.print_error(reason) }
+  failure_code
+}
