@@ -3,38 +3,48 @@ import cli
 import io
 import sockets
 import system
+import ./check
 import ./console
 import ./journal { Journal }
 import ./launcher
 import ./outline
 import ./players { Players }
+import ./report
 import ./settings { Settings }
-import ./stage { Stage }
+import ./stage { with_stage }
 import ./trouble { Interrupted, Trouble }
 
 // Adds undo and branching to a console lesson. LESSON is a folder with a takeback.json in it.
 type Command =
-  | play(lesson: cli.File)  // play the lesson, and record every attempt
-  | tree(lesson: cli.File)  // print every attempt so far
+  | play(lesson: cli.File)   // play the lesson, and record every attempt
+  | check(lesson: cli.File)  // show which branches still hold, and where the others diverge
+  | tree(lesson: cli.File)   // print every attempt so far
 
 Command is cli.Cli
 
+const divergence_code: u8 = 1
 const trouble_code: u8 = 2
 
 fn play(lesson: Path) -> u8 {
   settings = Settings.read(lesson)
   var (journal, tree) = Journal.open(lesson)
-  io.with_temp_folder(scratch => {
-    var stage = Stage.new(lesson, scratch, settings)
-    with Players = edit stage { console.play(edit journal, tree, settings.patterns) } catch e {
-      stage.stop_all()
-      fail e
-    }
-
-    stage.stop_all()
+  with_stage(lesson, settings, (edit stage) => with Players = edit stage {
+    console.play(edit journal, tree, settings.patterns)
   })
 
   0
+}
+
+fn check_lesson(lesson: Path) -> u8 {
+  settings = Settings.read(lesson)
+  tree = journal.read_tree(lesson)
+  findings = with_stage(lesson, settings, (edit stage) => with Players = edit stage {
+    check.check_branches(tree, settings.patterns)
+  })
+
+  outcome = report.of_check(tree, findings, settings.patterns)
+  io.write_stdout(outcome.text)
+  if outcome.has_passed { 0 } else { divergence_code }
 }
 
 fn print_tree(lesson: Path) -> u8 {
@@ -45,6 +55,7 @@ fn print_tree(lesson: Path) -> u8 {
 fn run(command: Command) -> u8 {
   match command {
     :play(lesson) => play(lesson.path())
+    :check(lesson) => check_lesson(lesson.path())
     :tree(lesson) => print_tree(lesson.path())
   } catch e {
     match e {

@@ -33,7 +33,7 @@ fn without_styles(text: Str) -> Text {
   plain + rest
 }
 
-fn one_line(text: Str, columns: Int) -> Text {
+pub fn one_line(text: Str, columns: Int) -> Text {
   unicode.truncate(printf.replace_control_chars(text.words().list().join(" ")), columns)
 }
 

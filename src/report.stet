@@ -1,6 +1,7 @@
-// Words a divergence for the designer.
+// Words a divergence, or a check of every branch, for the designer.
 import diff
 import json
+import ./check { Finding }
 import ./outline
 import ./replay { Divergence }
 import ./story { Turn }
@@ -8,6 +9,7 @@ import ./tree { Tree }
 import ./variable { Pattern }
 
 const context_lines = 1
+const answers_columns = 40
 
 // Names a point, with the answer that led to it.
 pub fn name_point(tree: Tree, point: Size) -> Text {
@@ -54,4 +56,37 @@ pub fn difference(tree: Tree, found: Divergence, patterns: [Pattern]) -> Text {
   }
 
   lines
+}
+
+// `has_passed` is false if a branch diverges and hasn't been retaken.
+pub data CheckReport { text: Text, has_passed: Bool }
+
+fn name_branch(tree: Tree, tip: Size) -> Text {
+  answers = tree.answers_to(tip).map(answer => json.quote(answer)).join(" ")
+  if answers.is_empty() { return "branch {tip} (no answers)" }
+  "branch {tip} ({outline.one_line(answers, answers_columns)})"
+}
+
+pub fn of_check(tree: Tree, findings: [Finding], patterns: [Pattern]) -> CheckReport {
+  retakes = check.find_retakes(tree, findings)
+  var text = "", shown = Set<Size>()
+  for finding in findings {
+    text.add("{name_branch(tree, finding.tip)} ")
+    match (finding.divergence, retakes.get(finding.tip)) {
+      (none, _) => text.add("holds\n")
+      (some(found), some(retake)) =>
+        text.add("diverges at point {found.point}, and was retaken as branch {retake}\n")
+      (some(found), none) if shown.has(found.point) =>
+        text.add("diverges at point {found.point}, as above\n")
+      (some(found), none) => {
+        text.add("diverges at {name_point(tree, found.point)}\n{difference(tree, found, patterns)}")
+        shown.add(found.point)
+      }
+    }
+  }
+
+  holding = findings.count(finding => finding.divergence is none)
+  diverging = findings.size - holding - retakes.size
+  text.add("{holding} holding, {diverging} diverging, {retakes.size} retaken\n")
+  CheckReport { text, has_passed: diverging == 0 }
 }

@@ -16,3 +16,22 @@ test "only a whole echo is left out of what was spoken" {
   expect spoken_text(turn("tea", each("tea\nMilk?", "tea\r\r\nMilk?"))) == "Milk?".bytes
   expect spoken_text(turn("tea", "teapot\n")) == "teapot\n".bytes
 }
+
+test "a check shows each difference once, and passes only if nothing diverges" {
+  found = Divergence { point: 1, heard: turn("tea", "tea\nHoney?\n> ") }
+  holding = Finding { tip: 4, divergence: none }
+  findings = [Finding { tip: 2, divergence: found }, Finding { tip: 3, divergence: found }, holding]
+  text = """
+    branch 2 ("tea" "milk") diverges at point 1, after "tea"
+        tea
+      - Milk or lemon?
+      + Honey?
+        >\u{20}
+    branch 3 ("tea" "lemon") diverges at point 1, as above
+    branch 4 ("coffee") holds
+    1 holding, 2 diverging, 0 retaken
+
+    """
+  expect of_check(cafe(), findings, []) == CheckReport { text, has_passed: false }
+  expect of_check(cafe(), [holding], []).has_passed
+}

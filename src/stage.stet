@@ -18,13 +18,26 @@ pub type Stage {
   started_count: Int = 0,
 }
 
-// `scratch` is an empty folder for the copies.
-pub fn Stage.new(lesson: Path, scratch: Path, settings: Settings) -> Stage {
-  // A player knows its folder by this path, and may print it.
-  Stage { lesson, scratch: system.any_path(io.real_path(scratch)), settings }
+// Lends `work` a stage. However that ends, no process and no copy is left afterward.
+pub fn with_stage<T: Owned, E>(
+  lesson: Path,
+  settings: Settings,
+  work: fn(edit Stage) -> T fails E,
+) -> T {
+  io.with_temp_folder(folder => {
+    // A player knows its folder by its real path, and may print it.
+    var stage = Stage { lesson, scratch: system.any_path(io.real_path(folder)), settings }
+    outcome = work(edit stage) catch e {
+      stage.stop_all()
+      fail e
+    }
+
+    stage.stop_all()
+    outcome
+  })
 }
 
-pub fn Stage.stop_all(self) {
+fn Stage.stop_all(self) {
   for _, running in @running { running.stop() }
 }
 

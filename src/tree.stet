@@ -1,6 +1,6 @@
 // Every attempt at a lesson, as a tree of turns that only grows. It has a root for each different
 // opening that the lesson has had.
-import ./story { Turn, is_same_turn }
+import ./story { Answer, Turn, is_same_turn }
 import ./variable { Pattern }
 
 // A point's number is its position in the tree's list, which is the order of recording.
@@ -68,6 +68,10 @@ pub fn Tree.story_of(self, number: Size) -> List<Turn> {
   require number < @points.size
 
   @path_to(number).map(step => @points[step].turn)
+}
+
+pub fn Tree.answers_to(self, number: Size) -> List<Answer> {
+  @path_to(number).filter_map(step => @points[step].turn.answer)
 }
 
 // Returns each point's children, oldest first.

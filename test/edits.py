@@ -1,0 +1,56 @@
+#!/usr/bin/env python3
+"""What happens after a lesson is edited."""
+from harness import *
+
+CAFE = """
+printf 'Tea or coffee? '; read drink
+if [ "$drink" = tea ]; then printf 'Milk? '; else printf 'Sugar? '; fi; read extra
+echo "One $drink."
+"""
+
+
+def test_check_shows_which_branches_hold():
+    folder = lesson(CAFE)
+    same(run("check", folder), "0 holding, 0 diverging, 0 retaken\n")
+    play(folder, "tea", "yes", ":back", "no", ":go 0", "coffee", "no")
+    has(run("check", folder), "3 holding, 0 diverging, 0 retaken\n")
+
+    attempts = open(f"{folder}/.takeback/attempts.jsonl").read()
+    write(folder, "player", CAFE.replace("Milk", "Lemon"))
+    same(
+        run("check", folder, code=1),
+        """\
+branch 2 ("tea" "yes") diverges at point 1, after "tea"
+    tea
+  - Milk? \n  + Lemon? \nbranch 3 ("tea" "no") diverges at point 1, as above
+branch 5 ("coffee" "no") holds
+1 holding, 2 diverging, 0 retaken
+""",
+    )
+    same(open(f"{folder}/.takeback/attempts.jsonl").read(), attempts)
+
+
+def test_a_new_ending_or_a_hang_is_a_divergence():
+    folder = lesson(CAFE, timeout_seconds=2)
+    play(folder, "tea", "yes")
+    write(folder, "player", CAFE + "exit 4")
+    has(run("check", folder, code=1), "- [the player finished]\n  + [the player exited with code 4]")
+    write(folder, "player", CAFE + "sleep 99")
+    has(run("check", folder, code=1), "+ [the player was stopped for taking too long]")
+
+
+def test_checks_can_run_beside_each_other_and_a_session():
+    folder = lesson(CAFE)
+    sitting = Sitting(folder)
+    sitting.read_until("coffee? ")
+    checks = [subprocess.Popen([PROGRAM, "check", folder], stdout=subprocess.DEVNULL, env=ENV) for _ in range(4)]
+    for extra in range(10):
+        sitting.type("tea", until="Milk? ")
+        sitting.type(str(extra), until="takeback> ")
+        sitting.type(":go 0", until="coffee? ")
+    same([each.wait() for each in checks], [0] * 4)
+    sitting.quit()
+    has(run("check", folder), "10 holding, 0 diverging")
+
+
+run_tests(globals())
