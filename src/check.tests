@@ -7,7 +7,7 @@ with Players = FakePlayers {}
 // Plays each branch in a sitting of its own.
 fn record(branches: [Str], take tree: Tree = Tree.new()) -> Tree {
   for branch in branches {
-    var session = Session.open(tree, [], _ => {})
+    var session = Session.open(tree, _ => {})
     for answer in branch.words() {
       session.answer(answer, _ => {})
     }

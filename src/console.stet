@@ -9,7 +9,6 @@ import ./session { Session }
 import ./story { Answer }
 import ./tree { Tree }
 import ./trouble { Interrupted, Trouble }
-import ./variable { Pattern }
 
 // How often the live copy is polled while the designer is thinking.
 const idle_poll_interval = 100ms
@@ -74,8 +73,8 @@ fn earlier_point(session: Session, steps: Size) -> Size {
 fn go(edit session: Session, edit screen: Screen, point: Size) {
   if session.go(point) is some(found) {
     screen.say("the lesson diverges at {report.name_point(session.tree, found.point)}")
-    screen.show(report.difference(session.tree, found, session.patterns))
-    screen.say("you're still at point {session.point}")
+    screen.show(report.difference(session.tree, found, session.edition.patterns))
+    screen.say("you're still at point {session.point}; :retake {point} records what it says now")
     return
   }
 
@@ -85,12 +84,27 @@ fn go(edit session: Session, edit screen: Screen, point: Size) {
   say_if_ended(edit screen, session)
 }
 
+fn retake(edit session: Session, edit screen: Screen, point: Size) {
+  screen.say("starting again, with the answers that led to point {point}")
+  session.retake(point, piece => stream(edit screen, piece))
+  screen.say("you're at {report.name_point(session.tree, session.point)}")
+  say_if_ended(edit screen, session)
+}
+
+fn show_check(edit session: Session, edit screen: Screen) {
+  findings = session.check_branches()
+  screen.show(report.of_check(session.tree, findings, session.edition.patterns).text)
+}
+
 fn act(edit session: Session, edit screen: Screen, wanted: Request) {
   match wanted {
     :answer(_) if session.live.phase is :over => screen.say("the player has ended")
     :answer(text) => answer(edit session, edit screen, text)
     :back(steps) => go(edit session, edit screen, earlier_point(session, steps))
     :go(point) => go(edit session, edit screen, existing_point(session, point))
+    :retake(point) =>
+      retake(edit session, edit screen, existing_point(session, point else session.point))
+    :check => show_check(edit session, edit screen)
     :tree => screen.show(outline.draw(session.tree, session.point))
     :help => screen.show(request.help)
     :quit => {}
@@ -135,10 +149,10 @@ fn wait_for_line(edit session: Session, edit screen: Screen, edit keyboard: Keyb
   }
 }
 
-pub fn play(edit journal: Journal, take tree: Tree, patterns: [Pattern]) {
+pub fn play(edit journal: Journal, take tree: Tree) {
   var screen = Screen.new(), keyboard = Keyboard {}
   screen.say(":help lists the commands")
-  var session = Session.open(tree, patterns, piece => stream(edit screen, piece))
+  var session = Session.open(tree, piece => stream(edit screen, piece))
   say_if_ended(edit screen, session)
   loop {
     journal.catch_up(session.tree)

@@ -1,6 +1,7 @@
 // A stand-in for a lesson, for the tests of everything above the port Players.
-import ./players { CopyId, News, Players }
+import ./players { CopyId, Edition, News, Players }
 import ./story { Answer, Reply }
+import ./variable { Pattern }
 
 pub data FakeCopy {
   script: Map<Text, Text>,
@@ -14,6 +15,7 @@ pub data FakeCopy {
 // A # in one stands for the number of the copy.
 pub data FakePlayers {
   script: Map<Text, Text> = Map(),
+  patterns: List<Pattern> = [],
   running: Map<CopyId, FakeCopy> = Map(),
   started_count: Int = 0,
 }
@@ -23,6 +25,8 @@ fn FakePlayers.find(self, id: CopyId) -> edit FakeCopy {
 }
 
 pub FakePlayers is Players {
+  fn reload(self) -> Players.reload { :current(Edition { patterns: @patterns }) }
+
   fn start(edit self) -> Players.start {
     @started_count += 1
     @running[CopyId(@started_count)] = FakeCopy { script: @script }

@@ -29,7 +29,7 @@ fn play(lesson: Path) -> u8 {
   settings = Settings.read(lesson)
   var (journal, tree) = Journal.open(lesson)
   with_stage(lesson, settings, (edit stage) => with Players = edit stage {
-    console.play(edit journal, tree, settings.patterns)
+    console.play(edit journal, tree)
   })
 
   0

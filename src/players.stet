@@ -1,6 +1,7 @@
 // How a session reaches the running copies of a lesson. src/stage.stet provides the real ones.
 import ./story { Answer, Reply }
 import ./trouble { Trouble }
+import ./variable { Pattern }
 
 pub type CopyId = distinct Int
 
@@ -8,7 +9,13 @@ pub type CopyId = distinct Int
 // and has all of that reply's text. A copy that ends between replies reports that as a reply too.
 pub data News { text: List<u8>, reply: Reply? }
 
+// The lesson as it stands.
+pub data Edition { patterns: List<Pattern> }
+
 pub port Players {
+  // Takes up any edit to the lesson's settings.
+  reload() within forever -> current(Edition) | failed(Trouble)
+
   // Starts a copy on clean files. Its first reply is its opening.
   start() within forever -> started(CopyId) | failed(Trouble)
   send(id: CopyId, answer: Answer) within forever -> sent

@@ -2,13 +2,23 @@
 import ./story { Answer }
 import ./trouble { Trouble }
 
-pub type Request = answer(Answer) | back(steps: Size) | go(point: Size) | tree | help | quit
+pub type Request =
+  | answer(Answer)
+  | back(steps: Size)
+  | go(point: Size)
+  | retake(point: Size?)
+  | check
+  | tree
+  | help
+  | quit
 
 pub const help = """
   A line is an answer unless it starts with a colon. To answer with a colon, type two.
     :back [COUNT]    take back the last answer, or that many
     :go POINT        go to a point, on any branch
     :tree            list every point
+    :check           show which branches still hold
+    :retake [POINT]  give a point's answers to the edited lesson, and record what it says now
     :quit            end the session (so does Ctrl-D)
 
   """
@@ -35,6 +45,9 @@ pub fn parse(bytes: [u8]) -> Request {
     ["back"] => :back(1)
     ["back", steps] => :back(parse_number(steps))
     ["go", point] => :go(parse_number(point))
+    ["retake"] => :retake(none)
+    ["retake", point] => :retake(parse_number(point))
+    ["check"] => :check
     ["tree"] => :tree
     ["help"] => :help
     ["quit"] => :quit

@@ -37,7 +37,10 @@ pub fn Run.poll(edit self) -> List<u8> {
 
   news = match Players.poll(@id) {
     :heard(heard) => heard
-    :failed(trouble) => fail trouble
+    :failed(trouble) => {
+      @phase = :over
+      fail trouble
+    }
     :canceled | :timed_out | :malformed => fail Interrupted {}
   }
 

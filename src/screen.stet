@@ -52,6 +52,7 @@ pub fn Screen.show_player(edit self, text: [u8]) {
   shown = @drop_echo(text)
   if shown.is_empty() { return }
 
+  if not @is_prompt_shown { @forget_prompt() }
   (_, last_line) = shown.cut_last('\n')
   if last_line is some(line) { @prompt = copy line } else { @prompt.extend(shown) }
   @add(shown)

@@ -1,26 +1,50 @@
 // A designer's sitting: the tree, the point that they're at, and the copy that takes their answers.
+import ./check { Finding }
+import ./players { Edition, Players }
 import ./replay { Divergence, replay, retells }
 import ./run { Run }
 import ./story { Answer, Turn }
 import ./tree { Tree }
-import ./variable { Pattern }
+import ./trouble { Interrupted }
 
 pub type Session {
   pub readonly tree: Tree,
   pub readonly point: Size,
   pub readonly live: Run,
-  pub readonly patterns: List<Pattern>,
+  pub readonly edition: Edition,
 }
   // Nothing that a designer does removes or changes a point.
   claim every method { @tree.points.starts_with(old @tree.points) }
 
-// Starts the lesson from its opening. `show` gets what the player prints, as it comes.
-pub fn Session.open(take tree: Tree, patterns: [Pattern], show: fn([u8])) -> Session {
-  var live = Run.start()
-  live.finish_reply(show)
-  point = tree.record(none, live.turns[0], patterns)
-  Session { tree, point, live, patterns }
+fn current_edition() -> Edition {
+  match Players.reload() {
+    :current(edition) => edition
+    :failed(trouble) => fail trouble
+    :canceled | :timed_out | :malformed => fail Interrupted {}
+  }
 }
+
+// Returns a fresh copy that has given its opening.
+fn hear_opening(show: fn([u8])) -> Run {
+  var run = Run.start()
+  run.finish_reply(show) catch e {
+    run.stop()
+    fail e
+  }
+
+  run
+}
+
+// Starts the lesson from its opening. `show` gets what the player prints, as it comes.
+pub fn Session.open(take tree: Tree, show: fn([u8])) -> Session {
+  edition = current_edition()
+  live = hear_opening(show)
+  point = tree.record(none, live.turns[0], edition.patterns)
+  Session { tree, point, live, edition }
+}
+
+// Takes up any edit that has been made to the lesson.
+fn Session.refresh(edit self) { @edition = current_edition() }
 
 // Returns the current point's turn as the live copy gave it, with its own variable text.
 pub fn Session.last_turn(self) -> Turn {
@@ -32,22 +56,23 @@ pub fn Session.answer(edit self, answer: Answer, show: fn([u8])) {
 
   @live.send(answer)
   @live.finish_reply(show)
-  @point = @tree.record(@point, @last_turn(), @patterns)
+  @point = @tree.record(@point, @last_turn(), @edition.patterns)
 }
 
 // Hands control to another copy at this point, unless it tells a different story on the way there.
 pub fn Session.go(edit self, point: Size) -> Divergence? {
   require point < @tree.points.size
   claim if succeeds and result is none {
-    @point == point and retells(@tree, point, @live.turns, @patterns)
+    @point == point and retells(@tree, point, @live.turns, @edition.patterns)
   } else {
     @point == old @point and @live == old @live
   }
 
   claim @tree.points == old @tree.points
 
+  @refresh()
   var run = Run.start()
-  divergence = replay(edit run, @tree, point, @patterns) catch e {
+  divergence = replay(edit run, @tree, point, @edition.patterns) catch e {
     run.stop()
     fail e
   }
@@ -59,6 +84,25 @@ pub fn Session.go(edit self, point: Size) -> Divergence? {
 
   run.stop()
   divergence
+}
+
+// Gives this point's answers to a fresh copy, as if they were typed, for as long as it takes them.
+// Unlike a replay, this shows every reply, and records those that are new as a new branch.
+pub fn Session.retake(edit self, point: Size, show: fn([u8])) {
+  require point < @tree.points.size
+
+  @refresh()
+  fresh = hear_opening(show)
+  replace(edit @live, fresh).stop()
+  @point = @tree.record(none, @last_turn(), @edition.patterns)
+  for answer in @tree.answers_to(point) {
+    if @live.phase is :waiting { @answer(answer, show) }
+  }
+}
+
+pub fn Session.check_branches(edit self) -> List<Finding> {
+  @refresh()
+  check.check_branches(@tree, @edition.patterns)
 }
 
 // Returns what the live copy has printed while it was waiting for an answer.

@@ -2,6 +2,7 @@ import ./fake_players { FakePlayers }
 import ./players { Players }
 import ./samples { turn }
 import ./trouble { Trouble }
+import ./variable { Pattern }
 
 with Players = FakePlayers {}
 
@@ -12,14 +13,14 @@ fn Session.say(edit self, answers: Str) {
 }
 
 fn play(answers: Str, take tree: Tree = Tree.new()) -> Session {
-  var session = Session.open(tree, [], _ => {})
+  var session = Session.open(tree, _ => {})
   session.say(answers)
   session
 }
 
 test "each answer and its reply is shown and recorded" {
   var shown = List<u8>()
-  var session = Session.open(Tree.new(), [], text => shown.extend(text))
+  var session = Session.open(Tree.new(), text => shown.extend(text))
   session.answer("bye", text => shown.extend(text))
   expect shown == "after >after bye>".bytes
   expect session.tree.story_of(session.point)
@@ -53,13 +54,13 @@ test "a changed reply anywhere on the way keeps the designer where they were" {
   expect session.last_turn() == turn("d", "after a b c d>")
 }
 
-test "a reply that varies has to be declared" {
+test "a reply that varies has to be declared, which can be done during the session" {
   Players.script["a"] = "You're visitor #."
-  is_declared = each(true, false)
-  patterns = if is_declared { [Pattern.parse("visitor \{digits}")] } else { List<Pattern>() }
-  var session = Session.open(Tree.new(), patterns, _ => {})
-  session.say("a b")
-  expect (session.go(2) is none) == is_declared
+  var session = play("a b")
+  expect session.go(2) is not none
+
+  Players.patterns = [Pattern.parse("visitor \{digits}")]
+  expect session.go(2) is none
 }
 
 test "a copy that fails on the way is stopped" {
@@ -67,4 +68,14 @@ test "a copy that fails on the way is stopped" {
   Players.poll.answer_next(:failed(Trouble { message: "no" }))
   expect session.go(1) fails Trouble { message: "no" }
   expect session.point == 2 and Players.running.size == 1
+}
+
+test "a retake records the edited lesson beside the old branch" {
+  var session = play("a b c")
+  recorded = copy session.tree.points
+  Players.script["a b"] = "new"
+  session.retake(3, _ => {})
+  expect session.tree.path_to(session.point) == [0, 1, 4, 5]
+  expect session.tree.points[..4] == recorded and Players.running.size == 1
+  expect session.check_branches().map(finding => finding.divergence?.point) == [2, none]
 }

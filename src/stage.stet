@@ -4,7 +4,7 @@ import system
 import unix
 import ./lesson_files
 import ./player { Player }
-import ./players { CopyId, Players }
+import ./players { CopyId, Edition, Players }
 import ./settings { Settings }
 import ./story { Answer }
 import ./syscalls { Processor }
@@ -63,7 +63,22 @@ fn Stage.start_copy(edit self) -> CopyId {
   id
 }
 
+fn Stage.reload_lesson(edit self) -> Edition {
+  @settings = Settings.read(@lesson)
+  Edition { patterns: @settings.patterns }
+}
+
 pub Stage is Players {
+  fn reload(edit self) -> Players.reload {
+    :current(@reload_lesson()) catch e {
+      match e {
+        Trouble(trouble) => :failed(trouble)
+        io.Error(io.Error { reason: :canceled, .. }) => :canceled
+        io.Error(error) => :failed(Trouble { message: "can't read the lesson: {error}" })
+      }
+    }
+  }
+
   fn start(edit self) -> Players.start {
     :started(@start_copy()) catch e {
       match e {

@@ -95,7 +95,7 @@ def test_only_declared_text_may_vary():
 
     output = play(lesson(source), "Ann", ":back", "30")
     has(output, "[takeback] the lesson diverges at point 0, the opening\n  - Ticket ")
-    has(output, " in <copy>/lesson\n    Name? \n[takeback] you're still at point 1\nAge? 30\n")
+    has(output, " in <copy>/lesson\n    Name? \n[takeback] you're still at point 1; :retake 0 records what it says now\nAge? 30\n")
 
 
 def test_an_ending_can_be_taken_back():

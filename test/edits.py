@@ -39,6 +39,41 @@ def test_a_new_ending_or_a_hang_is_a_divergence():
     has(run("check", folder, code=1), "+ [the player was stopped for taking too long]")
 
 
+def test_an_edit_during_a_session_can_be_retaken():
+    folder = lesson(CAFE)
+    sitting = Sitting(folder)
+    sitting.read_until("coffee? ")
+    sitting.type("tea", until="Milk? ")
+    sitting.type("yes", until="takeback> ")
+
+    write(folder, "player", CAFE.replace("Milk", "Lemon"))
+    has(sitting.type(":back", until="takeback> "), "the lesson diverges at point 1")
+    has(sitting.type(":check", until="takeback> "), "0 holding, 1 diverging, 0 retaken")
+    has(sitting.type(":retake", until="takeback> "), "Tea or coffee? tea\nLemon? yes\nOne tea.\n")
+    sitting.quit()
+    has(run("check", folder), "diverges at point 1, and was retaken as branch 4")
+
+
+def test_a_retake_stops_where_the_lesson_now_ends():
+    folder = lesson(CAFE)
+    play(folder, "tea", "yes")
+    write(folder, "player", "printf 'Tea or coffee? '; read drink")
+    has(play(folder, ":retake 2"), "point 3: the player finished")
+    has(run("check", folder), "1 holding, 0 diverging, 1 retaken")
+
+
+def test_a_mistake_in_the_settings_does_not_end_a_session():
+    folder = lesson(CAFE)
+    sitting = Sitting(folder)
+    sitting.read_until("coffee? ")
+    for settings, complaint in [("{", "takeback.json: "), ('{"player": ["nope"]}', "can't start nope")]:
+        write(folder, "takeback.json", settings)
+        for command in [":go 0", ":retake", ":check"]:
+            has(sitting.type(command, until="coffee? "), complaint)
+    sitting.type("tea", until="Milk? ")
+    sitting.quit()
+
+
 def test_checks_can_run_beside_each_other_and_a_session():
     folder = lesson(CAFE)
     sitting = Sitting(folder)
