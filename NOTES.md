@@ -8,5 +8,5 @@
 2. Going back never deletes or changes a branch, and nor does anything else that I do.
 3. Files that the player changes along one branch never affect another branch, or my lesson.
 4. A check says that a branch holds only if a fresh copy of the lesson has just told all of it again.
-5. A spare copy only saves time. It never gives me a different story from a fresh copy.
+5. A spare copy only saves time. It's checked like a fresh one, and I never get one from before I edited the lesson.
 6. A reply ends where the player asks for an answer, and not where it pauses.

@@ -10,8 +10,9 @@ import ./story { Answer }
 import ./tree { Tree }
 import ./trouble { Interrupted, Trouble }
 
-// How often the live copy is polled while the designer is thinking.
+// How often the copies are polled while the designer is thinking, and while a spare is on its way.
 const idle_poll_interval = 100ms
+const busy_poll_interval = 2ms
 
 type Keyboard { unread: List<u8> = [], is_closed: Bool = false }
 
@@ -105,6 +106,7 @@ fn act(edit session: Session, edit screen: Screen, wanted: Request) {
     :retake(point) =>
       retake(edit session, edit screen, existing_point(session, point else session.point))
     :check => show_check(edit session, edit screen)
+    :spares => screen.say("spare copies are parked at points {session.spares.parked_points()}")
     :tree => screen.show(outline.draw(session.tree, session.point))
     :help => screen.show(request.help)
     :quit => {}
@@ -145,7 +147,7 @@ fn wait_for_line(edit session: Session, edit screen: Screen, edit keyboard: Keyb
     screen.flush()
     if keyboard.next_line() is some(line) { return line }
     if keyboard.is_closed { return none }
-    keyboard.wait(idle_poll_interval)
+    keyboard.wait(if session.tend_spares() { busy_poll_interval } else { idle_poll_interval })
   }
 }
 

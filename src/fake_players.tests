@@ -16,8 +16,15 @@ pub data FakeCopy {
 pub data FakePlayers {
   script: Map<Text, Text> = Map(),
   patterns: List<Pattern> = [],
+  spare_count: Size = 0,
+  edit_count: Int = 0,
   running: Map<CopyId, FakeCopy> = Map(),
   started_count: Int = 0,
+}
+
+pub fn FakePlayers.edit_script(edit self, answers: Str, reply: Str) {
+  @script[answers] = reply
+  @edit_count += 1
 }
 
 fn FakePlayers.find(self, id: CopyId) -> edit FakeCopy {
@@ -25,7 +32,9 @@ fn FakePlayers.find(self, id: CopyId) -> edit FakeCopy {
 }
 
 pub FakePlayers is Players {
-  fn reload(self) -> Players.reload { :current(Edition { patterns: @patterns }) }
+  fn reload(self) -> Players.reload {
+    :current(Edition { number: @edit_count, patterns: @patterns, spare_count: @spare_count })
+  }
 
   fn start(edit self) -> Players.start {
     @started_count += 1

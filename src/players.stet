@@ -9,11 +9,11 @@ pub type CopyId = distinct Int
 // and has all of that reply's text. A copy that ends between replies reports that as a reply too.
 pub data News { text: List<u8>, reply: Reply? }
 
-// The lesson as it stands.
-pub data Edition { patterns: List<Pattern> }
+// The lesson as it stands. `number` changes whenever any of its files has.
+pub data Edition { number: Int, patterns: List<Pattern>, spare_count: Size }
 
 pub port Players {
-  // Takes up any edit to the lesson's settings.
+  // Takes up any edit to the lesson.
   reload() within forever -> current(Edition) | failed(Trouble)
 
   // Starts a copy on clean files. Its first reply is its opening.

@@ -8,6 +8,7 @@ pub type Request =
   | go(point: Size)
   | retake(point: Size?)
   | check
+  | spares
   | tree
   | help
   | quit
@@ -19,6 +20,7 @@ pub const help = """
     :tree            list every point
     :check           show which branches still hold
     :retake [POINT]  give a point's answers to the edited lesson, and record what it says now
+    :spares          list the points where spare copies are parked
     :quit            end the session (so does Ctrl-D)
 
   """
@@ -48,6 +50,7 @@ pub fn parse(bytes: [u8]) -> Request {
     ["retake"] => :retake(none)
     ["retake", point] => :retake(parse_number(point))
     ["check"] => :check
+    ["spares"] => :spares
     ["tree"] => :tree
     ["help"] => :help
     ["quit"] => :quit

@@ -3,15 +3,17 @@ import ./check { Finding }
 import ./players { Edition, Players }
 import ./replay { Divergence, replay, retells }
 import ./run { Run }
+import ./spares { Spares }
 import ./story { Answer, Turn }
 import ./tree { Tree }
-import ./trouble { Interrupted }
+import ./trouble { Interrupted, Trouble }
 
 pub type Session {
   pub readonly tree: Tree,
   pub readonly point: Size,
   pub readonly live: Run,
   pub readonly edition: Edition,
+  pub readonly spares: Spares = Spares.new(),
 }
   // Nothing that a designer does removes or changes a point.
   claim every method { @tree.points.starts_with(old @tree.points) }
@@ -44,7 +46,11 @@ pub fn Session.open(take tree: Tree, show: fn([u8])) -> Session {
 }
 
 // Takes up any edit that has been made to the lesson.
-fn Session.refresh(edit self) { @edition = current_edition() }
+fn Session.refresh(edit self) {
+  edition = current_edition()
+  if edition.number != @edition.number { @spares.clear() }
+  @edition = edition
+}
 
 // Returns the current point's turn as the live copy gave it, with its own variable text.
 pub fn Session.last_turn(self) -> Turn {
@@ -71,7 +77,16 @@ pub fn Session.go(edit self, point: Size) -> Divergence? {
   claim @tree.points == old @tree.points
 
   @refresh()
-  var run = Run.start()
+  if @spares.take_for(@tree.path_to(point)) is some(spare) {
+    // A spare may have gone wrong by waiting, so only a fresh copy shows that the lesson diverges.
+    has_arrived = (@hand_over(spare, point) is none) catch Trouble(_) { false }
+    if has_arrived { return none }
+  }
+
+  @hand_over(Run.start(), point)
+}
+
+fn Session.hand_over(edit self, take run: Run, point: Size) -> Divergence? {
   divergence = replay(edit run, @tree, point, @edition.patterns) catch e {
     run.stop()
     fail e
@@ -107,3 +122,6 @@ pub fn Session.check_branches(edit self) -> List<Finding> {
 
 // Returns what the live copy has printed while it was waiting for an answer.
 pub fn Session.poll_live(edit self) -> List<u8> { @live.poll() }
+
+// Call this while the designer is thinking. It returns whether it should be called again soon.
+pub fn Session.tend_spares(edit self) -> Bool { @spares.tend(@tree, @point, @edition) }

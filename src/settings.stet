@@ -10,6 +10,7 @@ type Positive = Int where it > 0
 data SettingsFile is Json {
   player: CommandLine,
   variable: List<Text> = [],
+  spares: Size = 3,
   quiet_ms: Positive = 300,
   timeout_seconds: Positive = 30,
   max_reply_bytes: Size = 1 << 20,
@@ -19,6 +20,7 @@ data SettingsFile is Json {
 pub data Settings {
   player: CommandLine,
   patterns: List<Pattern>,
+  spare_count: Size,
   quiet: Duration,    // the silence that ends a reply, if the player may or may not be waiting
   timeout: Duration,  // the longest that a reply may take
   max_reply_bytes: Size,
@@ -36,6 +38,7 @@ fn parse(contents: [u8]) -> Settings {
   Settings {
     player: file.player,
     patterns: file.variable.map(source => parse_pattern(source)),
+    spare_count: file.spares,
     quiet: Duration.from_ms(file.quiet_ms),
     timeout: Duration.from_seconds(file.timeout_seconds),
     max_reply_bytes: file.max_reply_bytes,

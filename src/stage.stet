@@ -2,7 +2,7 @@
 import io
 import system
 import unix
-import ./lesson_files
+import ./lesson_files { Stamp }
 import ./player { Player }
 import ./players { CopyId, Edition, Players }
 import ./settings { Settings }
@@ -14,6 +14,8 @@ pub type Stage {
   lesson: Path,
   scratch: Path,
   settings: Settings,
+  stamp: Stamp? = none,
+  edition_number: Int = 0,
   running: Map<CopyId, Player> = Map(),
   started_count: Int = 0,
 }
@@ -64,8 +66,17 @@ fn Stage.start_copy(edit self) -> CopyId {
 }
 
 fn Stage.reload_lesson(edit self) -> Edition {
+  // The stamp comes first, so an edit that's made while anything is being read changes the next
+  // one.
+  stamp = Stamp.of(@lesson)
   @settings = Settings.read(@lesson)
-  Edition { patterns: @settings.patterns }
+  if @stamp != stamp { @edition_number += 1 }
+  @stamp = stamp
+  Edition {
+    number: @edition_number,
+    patterns: @settings.patterns,
+    spare_count: @settings.spare_count,
+  }
 }
 
 pub Stage is Players {

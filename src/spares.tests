@@ -1,0 +1,63 @@
+import ./fake_players { FakePlayers }
+import ./players { Players }
+import ./samples { cafe, turn }
+import ./session { Session }
+import ./tree { Point }
+
+with Players = FakePlayers { spare_count: 2 }
+
+// Gives each answer, and then lets the spares catch up.
+fn Session.say_slowly(edit self, answers: Str) {
+  for answer in answers.words() {
+    @answer(answer, _ => {})
+    while @tend_spares() {}
+  }
+}
+
+fn play_slowly(answers: Str) -> Session {
+  var session = Session.open(Tree.new(), _ => {})
+  session.say_slowly(answers)
+  session
+}
+
+test "the last point comes first, and then the nearest forks" {
+  var tree = cafe()
+  for parent in [3, 5, 6] { tree.add(Point { parent, turn: turn("more", "> ") }) }
+  expect likely_points(tree, 7, 9) == [6, 1, 0, 5, 3]
+  expect likely_points(tree, 7, 2) == [6, 1]
+  expect likely_points(tree, 0, 2).is_empty()
+}
+
+test "spares follow the designer without being restarted, and make going back free" {
+  var session = play_slowly("a b c d e")
+  expect session.spares.parked_points() == [3, 4] and Players.started_count == 3
+  expect session.go(4) is none and Players.started_count == 3
+}
+
+test "a spare that's above the point is played on from there" {
+  var session = play_slowly("a b c")
+  expect session.go(3) is none and Players.started_count == 3
+  expect session.spares.parked_points() == [1]
+}
+
+test "a spare from before an edit isn't used" {
+  var session = play_slowly("a b")
+  Players.edit_script("a", "new")
+  expect session.go(1) is some(found) and found.point == 1
+
+  // The point that diverges is tried once more, and then left alone.
+  while session.tend_spares() {}
+  expect session.spares.parked_points() == [0] and Players.running.size == 2
+}
+
+test "a spare that has spoken unasked isn't used" {
+  var session = play_slowly("a")
+  for _, edit fake in Players.running { fake.unprompted = "Still there?" }
+  expect session.go(0) is none and Players.started_count == 3 and Players.running.size == 1
+}
+
+test "a fresh copy gets a turn if the spare diverges" {
+  var session = play_slowly("a b")
+  for _, edit fake in Players.running { fake.script["a b"] = "You took your time!" }
+  expect session.go(2) is none and Players.started_count == 4
+}

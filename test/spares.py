@@ -1,0 +1,58 @@
+#!/usr/bin/env python3
+"""Spare copies of real players."""
+from harness import *
+
+# Shows its process's id, and the answers that it has saved.
+PLAYER = 'while printf "pid $$ has $(cat notes 2>&-)> "; read line; do printf $line >> notes; done'
+
+
+def park(sitting, points):
+    eventually(lambda: f"parked at points {points}" in sitting.type(":spares", until="> "))
+    return processes()
+
+
+def pid_in(output):
+    return int(output.split("pid ")[1].split()[0])
+
+
+def begin(**settings):
+    folder = lesson(PLAYER, variable=["pid {digits}"], **settings)
+    sitting = Sitting(folder)
+    sitting.read_until("> ")
+    for answer in "abcd":
+        sitting.type(answer, until="> ")
+    return folder, sitting
+
+
+def test_going_back_uses_a_spare_with_its_own_files():
+    _, sitting = begin()
+    running = park(sitting, [1, 2, 3])
+    same(len(running), 4)
+    assert pid_in(sitting.type(":back 2", until="has ab> ")) in running
+
+    sitting.type("x", until="has abx> ")
+    sitting.type("y", until="has abxy> ")
+    sitting.type("z", until="has abxyz> ")
+    park(sitting, [2, 5, 6])
+    sitting.type(":go 4", until="has abcd> ")
+    sitting.quit()
+
+
+def test_an_edit_retires_the_spares():
+    folder, sitting = begin()
+    running = park(sitting, [1, 2, 3])
+    before = os.stat(f"{folder}/player")
+    write(folder, "player", PLAYER.replace("line", "text"))
+    os.utime(f"{folder}/player", ns=(before.st_atime_ns, before.st_mtime_ns))
+    assert pid_in(sitting.type(":back", until="has abc> ")) not in running
+    sitting.quit()
+
+
+def test_spares_can_be_turned_off():
+    _, sitting = begin(spares=0)
+    time.sleep(0.3)
+    same(len(park(sitting, [])), 1)
+    sitting.quit()
+
+
+run_tests(globals())
