@@ -79,3 +79,76 @@ test "a retake records the edited lesson beside the old branch" {
   expect session.tree.points[..4] == recorded and Players.running.size == 1
   expect session.check_branches().map(finding => finding.divergence?.point) == [2, none]
 }
+
+table Word | text: Str {
+  a        | "a"
+  b        | "b"
+  bye      | "bye"
+}
+
+type Few = Int where 0 <= it <= 7
+
+type Step =
+  | answer(Word)
+  | go(Few)
+  | retake(Few)
+  | check
+  | think(Few)
+  | edit_reply(point: Few, Word)
+  | nag
+
+// Works out from the lesson's script alone where a fresh copy would first say something else.
+fn model_divergence(tree: Tree, point: Size) -> Size? {
+  recorded = tree.points[point]
+  if recorded.parent is some(parent) and model_divergence(tree, parent) is some(earlier) {
+    return earlier
+  }
+
+  answers = tree.answers_to(point).join(" ")
+  now = Players.script.get(answers) else "after {answers}>"
+  if recorded.turn.reply.text == now.bytes { none } else { point }
+}
+
+fn Session.pick(self, choice: Few) -> Size { choice % @tree.points.size }
+
+fn Session.take_step(edit self, step: Step) {
+  match step {
+    :answer(word) => if @live.phase is :waiting { @say(word.text) }
+    :go(choice) => {
+      (from, to) = (@point, @pick(choice))
+      expected = model_divergence(@tree, to)
+      expect @go(to)?.point == expected
+      expect @point == if expected is none { to } else { from }
+    }
+    :retake(choice) => {
+      @retake(@pick(choice), _ => {})
+      expect model_divergence(@tree, @point) is none
+    }
+    :check => for finding in @check_branches() {
+      expect finding.divergence?.point == model_divergence(@tree, finding.tip)
+    }
+    :think(rounds) => for _ in 0..rounds { _ = @tend_spares() }
+    :edit_reply(_, _) | :nag => {}  // These change the fake, which only a test's own lines can do.
+  }
+}
+
+test "any sitting agrees with a model, whatever its spares are doing" (
+  steps: List<Step>,
+  spare_count: Few,
+) {
+  Players.spare_count = spare_count
+  var session = play("a b a")
+  for step in steps {
+    before = copy session.tree.points
+    if step is :edit_reply(choice, word) {
+      Players.edit_script(session.tree.answers_to(session.pick(choice)).join(" "), word.text)
+    } else if step is :nag {
+      for _, edit fake in Players.running { fake.unprompted = "Still there?" }
+    }
+
+    session.take_step(step)
+    expect session.tree.points.starts_with(before)
+    expect session.live.turns == session.tree.story_of(session.point)
+    expect Players.running.size <= 1 + spare_count
+  }
+}

@@ -1,0 +1,42 @@
+#!/usr/bin/env python3
+"""A deep branch, a wide tree, long replies and a lesson with many files."""
+import resource
+
+from harness import *
+
+ECHO = 'while printf "> "; read line; do echo "You said $line, at $$."; done'
+
+
+def test_a_deep_branch():
+    folder = lesson(ECHO, variable=["at {digits}."])
+    has(play(folder, *map(str, range(2000)), ":back"), "you're at point 1999")
+    has(run("check", folder), "1 holding, 0 diverging")
+    same(len(run("tree", folder).splitlines()), 2001)
+
+
+def test_many_copies_leak_no_descriptors():
+    resource.setrlimit(resource.RLIMIT_NOFILE, (128, 128))
+    folder = lesson(ECHO, variable=["at {digits}."])
+    play(folder, *[line for answer in range(200) for line in [str(answer), ":back"]])
+    has(run("check", folder), "200 holding, 0 diverging")
+
+
+def test_the_longest_replies():
+    source = 'while printf "$$\\n"; cat text; read line; do :; done'
+    folder = lesson(source, variable=["{digits}", "{text}?", "{word} {word}!"])
+    write(folder, "text", "x" * ((1 << 20) - 20))
+    has(play(folder, "a", "b", ":back"), "you're at point 1")
+
+    write(folder, "text", "y\n" * ((1 << 19) - 10))
+    has(run("check", folder, code=1), "0 holding, 1 diverging")
+
+
+def test_a_lesson_with_many_files():
+    folder = lesson("ls cards | wc -l; read line; read line")
+    os.mkdir(f"{folder}/cards")
+    for number in range(3000):
+        write(folder, f"cards/{number}", "x" * 1000)
+    has(play(folder, "a", ":back"), "the opening\n3000\n")
+
+
+run_tests(globals())
