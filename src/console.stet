@@ -54,6 +54,7 @@ fn answer(edit session: Session, edit screen: Screen, text: Answer) {
   session.answer(text, piece => stream(edit screen, piece))
   if was_late {
     screen.say("the player printed more after it seemed to be waiting, so this turn may not replay")
+    screen.say("if it was only pausing, raise quiet_ms in takeback.json")
   }
 
   say_if_ended(edit screen, session)

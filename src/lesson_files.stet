@@ -35,12 +35,12 @@ fn relocate(target: Str, lesson: Str, destination: Str) -> Text {
 }
 
 // A link into the lesson leads into the copy, however it's spelled, and a link out of the lesson
-// leads where it did. A link to nothing keeps its text.
+// leads where it did. A link to nothing, or in a loop, keeps its text.
 fn copy_link(link: Path, lesson: Path, destination: Path, at: Path) {
   target = {
     real = io.real_path(link.any_links())
     system.raw_name_bytes(relocate(real, io.real_path(lesson), io.real_path(destination)))
-  } catch io.Error { reason: :missing, .. } {
+  } catch io.Error { reason: :missing | :not_folder | :invalid, .. } {
     file_details.link_target(link)
   }
 

@@ -27,6 +27,12 @@ pub fn with_stage<T: Owned, E>(
   work: fn(edit Stage) -> T fails E,
 ) -> T {
   io.with_temp_folder(folder => {
+    if io.is_within(folder, lesson) {
+      fail Trouble {
+        message: "TMPDIR is inside the lesson, so its copies would contain each other",
+      }
+    }
+
     // A player knows its folder by its real path, and may print it.
     var stage = Stage { lesson, scratch: system.any_path(io.real_path(folder)), settings }
     outcome = work(edit stage) catch e {

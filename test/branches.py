@@ -89,6 +89,20 @@ def test_a_copy_keeps_modes_and_times():
     has(play(folder), "1234\n")
 
 
+def test_odd_names_and_broken_links_are_copied():
+    folder = lesson("ls -1b odd; readlink odd/loop odd/null odd/through")
+    os.mkdir(f"{folder}/odd")
+    open(folder.encode() + b"/odd/a\xff\nb", "w").close()
+    for name, target in [("loop", "loop"), ("null", "/dev/null"), ("through", "../player/x")]:
+        os.symlink(target, f"{folder}/odd/{name}")
+    has(play(folder), "a\\377\\nb\nloop\nnull\nthrough\nloop\n/dev/null\n../player/x\n")
+
+
+def test_copies_are_never_made_inside_the_lesson():
+    write(".", "takeback.json", '{"player": ["true"]}')
+    has(run("play", ".", code=2), "TMPDIR is inside the lesson")
+
+
 def test_only_declared_text_may_vary():
     source = 'echo "Ticket $$ in $PWD"; printf "Name? "; read name; printf "Age? "; read age'
     has(play(lesson(source, variable=["Ticket {digits}"]), "Ann", ":back"), "you're at point 0")

@@ -114,7 +114,7 @@ def test_text_that_comes_unasked_is_shown():
     source = 'printf "Name? "; read -t 2 name || { printf "Still there? "; read name; }; printf "Age? "; read age'
     sitting = Sitting(lesson(source, ["bash"], quiet_ms=1))
     sitting.read_until("Name? Still there? ")
-    sitting.type("Ann", until="so this turn may not replay\nAge? ")
+    has(sitting.type("Ann", until="takeback.json\nAge? "), "so this turn may not replay")
     sitting.quit()
 
 
