@@ -98,10 +98,13 @@ fn Player.is_asking(edit self) -> Bool {
     }
 
     // The terminal passes an answer on a moment after it's written, so readers that haven't woken
-    // since the last reply are still waiting for that one. And one thread can wake another while
-    // they're being read, so it takes two observations to know that all were asleep at once.
-    :waiting if readers != @last_readers => activity.observe(pid, @processor) == threads
-    :waiting | :maybe_waiting => Clock.monotonic() - @active_at >= @settings.quiet
+    // since the last reply are still waiting for that one.
+    :waiting | :maybe_waiting if readers == @last_readers => false
+
+    // One thread can wake another while they're being read, so it takes two observations to know
+    // that all were asleep at once.
+    :waiting => activity.observe(pid, @processor) == threads
+    :maybe_waiting => Clock.monotonic() - @active_at >= @settings.quiet
   }
 
   if is_asking { @last_readers = readers }

@@ -74,6 +74,12 @@ def test_an_answer_with_no_reply_is_still_a_turn():
     same(len(run("tree", folder).splitlines()), 201)
 
 
+def test_an_answer_that_never_arrives_does_not_pass_for_a_turn():
+    # This terminal no longer takes Enter for the end of a line.
+    folder = lesson("stty -icrnl; read line", quiet_ms=1, timeout_seconds=2)
+    has(play(folder, "x"), "point 1: the player was stopped for taking too long")
+
+
 def test_the_longest_answer_arrives_whole():
     folder = lesson('stty -echo; while read line; do echo "${#line}"; done')
     output = play(folder, "x" * 4095, "x" * 4096, "::x")
