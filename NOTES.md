@@ -1,7 +1,8 @@
 # Notes
 
 ## Open questions
-- SPEC.md doesn't say what becomes of a branch that an edit has broken. It's kept as it was recorded, and the edited lesson's replies make a new branch beside it.
+- SPEC.md doesn't say what becomes of a branch that an edit has broken. It's kept as it was recorded, and the edited lesson's replies make a new branch beside it. Nothing deletes a branch, so a tree only grows.
+- SPEC.md doesn't limit a reply. A player that hangs or prints forever is stopped by two settings, `timeout_seconds` and `max_reply_bytes`, and that's recorded as how the reply ended.
 
 ## Rules that must always hold
 1. I get control at an earlier point only if every replayed reply matched the recorded one, apart from the text that I declared variable. If one didn't, I stay where I was.
@@ -9,4 +10,20 @@
 3. Files that the player changes along one branch never affect another branch, or my lesson.
 4. A check says that a branch holds only if a fresh copy of the lesson has just told all of it again.
 5. A spare copy only saves time. It's checked like a fresh one, and I never get one from before I edited the lesson.
-6. A reply ends where the player asks for an answer, and not where it pauses.
+6. A reply doesn't end until the player is listening for an answer, has ended, or has passed a limit.
+
+## Other rules
+- Points are numbered from 0 in the order of recording, and a branch is named by its last point.
+- An answer that gets a matching reply leads to the existing point. A different reply, or a different opening, makes a new one.
+- A branch counts as retaken if one that holds was given the same answers, or as many of them (at least one) as the lesson now takes before it exits with 0. A branch that ends in a crash or a limit only retakes one with the same answers and ending.
+- An edit, even to takeback.json, takes effect at the next `:back`, `:go`, `:retake` or `:check`. Until then the live copy keeps its files. An edit outside the lesson's folder doesn't retire the spares.
+- Spares are parked at the point before the current one, then at the nearest forks above it, and then at the other points above it. One that prints or ends while it's parked is dropped.
+- What the player prints while it's waiting is shown at once and recorded as the start of its next reply, with a warning that the turn may not replay.
+- An answer is UTF-8, of at most 4,095 bytes (a terminal's limit), with no control character but tab.
+- The path of a copy's own folder is recorded as `<copy>`, so it needn't be declared variable.
+- Where patterns overlap, the leftmost match wins, and then the first declared. A hole matches at least one byte.
+- Every copy gets a terminal of 80 by 24 with `TERM=xterm`, and an empty home. It can't gain privileges while it's confined.
+- A copy has all of the lesson but .takeback/. A link into the lesson leads into the copy, and a link out of it leads where it did. A lesson with a pipe, a socket or a device in it is refused, and so is one that contains `TMPDIR`.
+- A lesson has one `play` session at a time, but `check` and `tree` can run beside it.
+- A turn is on the disk before the next line is read. A turn or a `:retake` that's interrupted isn't saved. A damaged journal is refused and left as it is, apart from a torn last line, which is dropped.
+- SIGKILL ends the players too, but leaves their copies in `TMPDIR`.

@@ -1,5 +1,7 @@
 #!/usr/bin/env python3
 """Going back and branching, with real players."""
+import shutil
+
 from harness import *
 
 # Lists the answers so far, as it has saved them in its folder, its home and its temporary folder.
@@ -110,6 +112,14 @@ def test_only_declared_text_may_vary():
     output = play(lesson(source), "Ann", ":back", "30")
     has(output, "[takeback] the lesson diverges at point 0, the opening\n  - Ticket ")
     has(output, " in <copy>/lesson\n    Name? \n[takeback] you're still at point 1; :retake 0 records what it says now\nAge? 30\n")
+
+
+def test_the_example_lesson():
+    folder = lesson("")
+    example = os.path.join(os.path.dirname(__file__), "../examples/cafe")
+    for name in ["cafe.sh", "takeback.json"]:
+        shutil.copy(f"{example}/{name}", folder)
+    has(play(folder, "thé", "oui", ":back 2", "café", "non"), "Voilà : un café. Merci !")
 
 
 def test_an_ending_can_be_taken_back():

@@ -1,0 +1,4 @@
+{
+  "player": ["sh", "cafe.sh"],
+  "variable": ["It's {digits}:{digits}:{digits}"]
+}
