@@ -74,6 +74,6 @@ Proved:
 - After `:back` or `:go` succeeds, the copy that has control has given every turn on the way to that point, and each passed the comparison with the recorded one. Otherwise you keep your point and your copy. Which point `:back` picks, and that a replay ever succeeds, are only tested.
 - That comparison requires the same answer and the same ending, and accepts an identical turn. With no patterns declared, it accepts nothing else. What the patterns match is only tested, against a slow model.
 - Nothing in a session removes or changes a point of its tree. Saving the tree is only tested, including with a failing disk and power cuts.
-- A check covers every branch that the tree lists, and finds that one holds only if its replay did. That it uses a fresh copy, and the wording of its report, are only tested.
+- A check covers every branch, and finds that one holds only if its replay did. That it uses a fresh copy, and the wording of its report, are only tested.
 
 Tested with real players, by the scripts in test/: where a reply ends, that branches' files stay apart, that spares are used and are dropped after an edit, and that no process or copy is left behind. Generated sessions are also compared with a model. The proofs assume that the two small C functions in src/kernel.c behave.

@@ -86,9 +86,14 @@ pub fn Tree.children(self) -> List<List<Size>> {
 
 // Returns the last point of each branch.
 pub fn Tree.tips(self) -> List<Size> {
+  claim every number in 0..@points.size {
+    result.has(number) == @points.all(point => point.parent != number)
+  }
+
+  parents = Set.of(@points.filter_map(point => point.parent))
   var tips = List<Size>()
-  for number, below in @children() {
-    if below.is_empty() { tips.push(number) }
+  for number in 0..@points.size {
+    if not parents.has(number) { tips.push(number) }
   }
 
   tips
