@@ -12,6 +12,10 @@ fn Session.say(edit self, answers: Str) {
   }
 }
 
+fn Session.recorded_turns(self) -> List<Turn> {
+  @tree.path_to(@point).map(step => @tree.points[step].turn)
+}
+
 fn play(answers: Str, take tree: Tree = Tree.new()) -> Session {
   var session = Session.open(tree, _ => {})
   session.say(answers)
@@ -23,8 +27,7 @@ test "each answer and its reply is shown and recorded" {
   var session = Session.open(Tree.new(), text => shown.extend(text))
   session.answer("bye", text => shown.extend(text))
   expect shown == "after >after bye>".bytes
-  expect session.tree.story_of(session.point)
-    == [turn(none, "after >"), turn("bye", "after bye>", :exited(0))]
+  expect session.recorded_turns() == [turn(none, "after >"), turn("bye", "after bye>", :exited(0))]
   expect session.live.phase is :over
 }
 
@@ -148,7 +151,7 @@ test "any sitting agrees with a model, whatever its spares are doing" (
 
     session.take_step(step)
     expect session.tree.points.starts_with(before)
-    expect session.live.turns == session.tree.story_of(session.point)
+    expect session.live.turns == session.recorded_turns()
     expect Players.running.size <= 1 + spare_count
   }
 }

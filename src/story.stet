@@ -30,9 +30,3 @@ pub fn is_same_turn(recorded: Turn, heard: Turn, patterns: [Pattern]) -> Bool {
     and recorded.reply.ending == heard.reply.ending
     and variable.is_same_text(recorded.reply.text, heard.reply.text, patterns)
 }
-
-// Whether all that has been heard is how the recorded story begins.
-pub fn begins_story(recorded: [Turn], heard: [Turn], patterns: [Pattern]) -> Bool {
-  heard.size <= recorded.size
-    and every at in 0..heard.size { is_same_turn(recorded[at], heard[at], patterns) }
-}

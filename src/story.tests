@@ -9,13 +9,6 @@ test "a turn is the same only with the same answer, text and ending" {
   expect not is_same_turn(recorded, turn("tea", "2 coins", :exited(0)), price)
 }
 
-test "a story begins with its own first turns, and no others" {
-  recorded = [turn(none, "Hello"), turn("hi", "Bye")]
-  expect begins_story(recorded, recorded[..each(0..=2)], [])
-  expect not begins_story(recorded[..1], recorded, [])
-  expect not begins_story(recorded, [turn(none, "Hullo"), recorded[1]], [])
-}
-
 test "an answer is one line that a terminal passes on whole" {
   expect Answer.of(each("", "café\tau lait")) is not none
   expect Answer.of(each("a\nb", "a\r", "\u{3}", "\u{7f}")) is none

@@ -64,12 +64,6 @@ pub fn Tree.path_to(self, number: Size) -> List<Size> {
   path.reversed()
 }
 
-pub fn Tree.story_of(self, number: Size) -> List<Turn> {
-  require number < @points.size
-
-  @path_to(number).map(step => @points[step].turn)
-}
-
 pub fn Tree.answers_to(self, number: Size) -> List<Answer> {
   @path_to(number).filter_map(step => @points[step].turn.answer)
 }

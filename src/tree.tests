@@ -1,9 +1,9 @@
 import ./samples { cafe, turn }
 
-test "paths, stories and tips" {
+test "paths, answers and tips" {
   tree = cafe()
   expect tree.path_to(0) == [0] and tree.path_to(3) == [0, 1, 3]
-  expect tree.story_of(4).map(each => each.answer) == [none, "coffee"]
+  expect tree.answers_to(4) == ["coffee"]
   expect tree.tips() == [2, 3, 4]
   expect Tree.new().tips().is_empty()
 }
