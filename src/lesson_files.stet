@@ -8,7 +8,8 @@ import ./trouble { Trouble }
 
 // Two stamps differ if anything in the lesson changed between them. This uses the time of the last
 // change to each inode, which unlike the time of modification can't be put back.
-pub type Stamp { entries: List<(Text, system.FileTime)> }
+// The folder's own time is the only trace of a file that was added to it and then removed.
+pub type Stamp { folder: system.FileTime?, entries: List<(Text, system.FileTime)> }
 
 pub Stamp is Equal
 
@@ -20,12 +21,13 @@ fn list(lesson: Path) -> List<io.WalkEntry> {
 }
 
 pub fn Stamp.of(lesson: Path) -> Stamp {
+  folder = file_details.metadata(lesson, follow: true)?.changed
   entries = list(lesson).filter_map(entry => {
     metadata = try file_details.metadata(entry.path, follow: false)
     (entry.name, metadata.changed)
   })
 
-  Stamp { entries }
+  Stamp { folder, entries }
 }
 
 // Returns where a link that ends up at `target` should lead in the copy. All three are absolute.

@@ -49,3 +49,13 @@ test "the stamp changes with the lesson, and not with its saved attempts" {
   if each(true, false) { io.save("cafe/saves/ann", "edited") } else { io.remove("cafe/menu") }
   expect Stamp.of("cafe") != before
 }
+
+// A spare that was started meanwhile has that file.
+test "the stamp changes if a file is added and then removed again" {
+  before = Stamp.of("cafe")
+  _ = tasks.sleep(1s)
+  draft: Path = if each(true, false) { "cafe/draft" } else { "cafe/saves/draft" }
+  io.save(draft, "for a moment")
+  io.remove(draft)
+  expect Stamp.of("cafe") != before
+}

@@ -48,6 +48,18 @@ def test_an_edit_retires_the_spares():
     sitting.quit()
 
 
+def test_an_edit_that_was_undone_retires_the_spares_that_saw_it():
+    folder = lesson(PLAYER, variable=["pid {digits}"])
+    sitting = Sitting(folder)
+    sitting.read_until("> ")
+    write(folder, "draft", "")
+    sitting.type("a", until="has a> ")
+    running = park(sitting, [0])
+    os.remove(f"{folder}/draft")
+    assert pid_in(sitting.type(":back", until="has > ")) not in running
+    sitting.quit()
+
+
 def test_spares_can_be_turned_off():
     _, sitting = begin(spares=0)
     time.sleep(0.3)
