@@ -3,6 +3,7 @@
 ## Open questions
 - SPEC.md doesn't say what becomes of a branch that an edit has broken. It's kept as it was recorded, and the edited lesson's replies make a new branch beside it. Nothing deletes a branch, so a tree only grows.
 - SPEC.md doesn't limit a reply. A player that hangs or prints forever is stopped by two settings, `timeout_seconds` and `max_reply_bytes`, and that's recorded as how the reply ended.
+- SPEC.md doesn't say how far "files" reaches. Rule 3 is enforced for whatever the player's own processes do to a file, including its mode, owner, times and attributes. It can't be for what a server saves for the player, or against a player that's written to escape, and `"confine": false` gives it up for files outside the copy. Should that setting stay? Kernels before 6.2 need it.
 
 ## Rules that must always hold
 1. I get control at an earlier point only if every replayed reply matched the recorded one, apart from the text that I declared variable. If one didn't, I stay where I was.
@@ -22,8 +23,9 @@
 - An answer is UTF-8, of at most 4,095 bytes (a terminal's limit), with no control character but tab.
 - The path of a copy's own folder is recorded as `<copy>`, so it needn't be declared variable.
 - Where patterns overlap, the leftmost match wins, and then the first declared. A hole matches at least one byte.
-- Every copy gets a terminal of 80 by 24 with `TERM=xterm`, and an empty home. It can't gain privileges while it's confined.
-- A copy has all of the lesson but .takeback/. A link into the lesson leads into the copy, and a link out of it leads where it did. A lesson with a pipe, a socket or a device in it is refused, and so is one that contains `TMPDIR`.
+- Every copy gets a terminal of 80 by 24 with `TERM=xterm`, and an empty home. While it's confined, it can't gain privileges, a 32-bit program in it is killed, and system calls that are newer than Linux 6.17 fail as unknown.
+- A confined player's change to a file outside its copy fails with "Permission denied". It may still write to /dev/null, /dev/zero, terminals and sound devices.
+- A copy has all of the lesson but .takeback/. A link into the lesson leads into the copy, a link out of it leads where it did, and a link to nothing keeps its text. A lesson with a pipe, a socket or a device in it is refused, and so is one that contains `TMPDIR`.
 - A lesson has one `play` session at a time, but `check` and `tree` can run beside it.
 - A turn is on the disk before the next line is read. A turn or a `:retake` that's interrupted isn't saved. A damaged journal is refused and left as it is, apart from a torn last line, which is dropped.
 - SIGKILL ends the players too, but leaves their copies in `TMPDIR`.

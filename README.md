@@ -60,13 +60,13 @@ A lesson is a folder with a takeback.json in it. Its attempts are saved beside t
 | `quiet_ms` | 300 | The silence that ends a reply, if it's unclear whether the player is waiting |
 | `timeout_seconds` | 30 | The longest that a reply may take, before the player is stopped |
 | `max_reply_bytes` | 1048576 | The most that a reply may hold, before the player is stopped |
-| `confine` | `true` | Whether the kernel keeps the player from writing outside its copy |
+| `confine` | `true` | Whether the kernel keeps the player from changing files outside its copy |
 
 **Variable text.** A pattern is fixed text with holes, and matches anywhere in a line. `{digits}` stands for digits, `{word}` for anything up to a space, and `{text}` for anything up to the end of the line or the pattern's next part. Write `{{` for a brace. Everything else has to match byte for byte, including colors and how the player ended.
 
 **Where a reply ends.** No prompt has to be declared. `takeback` asks the kernel what each of the player's threads is blocked on, so a pause doesn't end a reply. But a player that listens to the terminal while it also has a timer, a socket, or another thread or process at work is judged by silence. If it pauses like that, as a Node player may with readline open, set `quiet_ms` above its longest pause. Answers are whole lines, so full-screen players aren't supported.
 
-**Files.** Each copy has its own lesson folder, `HOME` and `TMPDIR`, and can't create, write, rename or remove a file anywhere else. That doesn't cover what a server or another program saves for it, or the modes and times of outside files. With `"confine": false`, which also runs on older kernels, whatever it writes outside its copy is shared by all branches.
+**Files.** Each copy has its own lesson folder, `HOME` and `TMPDIR`, and can't create, write, rename or remove a file anywhere else, or change one's mode, owner, times or attributes. That doesn't cover what a server or another program saves for it. Nor is it a defense against a hostile player, which could swap a link while its `chmod` is being checked, or set an attribute through io_uring. With `"confine": false`, whatever a player changes outside its copy is shared by all branches. You need that on older kernels, and in a container that has a seccomp listener of its own.
 
 ## What's proved, and what's only tested
 
@@ -76,4 +76,4 @@ Proved:
 - Nothing in a session removes or changes a point of its tree. Saving the tree is only tested, including with a failing disk and power cuts.
 - A check covers every branch, and finds that one holds only if its replay did. That it uses a fresh copy, and the wording of its report, are only tested.
 
-Tested with real players, by the scripts in test/: where a reply ends, that branches' files stay apart, that spares are used and are dropped after an edit, and that no process or copy is left behind. Generated sessions are also compared with a model. The proofs assume that the two small C functions in src/kernel.c behave.
+Tested with real players, by the scripts in test/: where a reply ends, that branches' files stay apart, that spares are used and are dropped after an edit, and that no process or copy is left behind. Generated sessions are also compared with a model. The proofs assume that the C in src/kernel.c and src/warden.c behaves.

@@ -9,3 +9,4 @@ limits src/main.stet
   only src/launcher may use exec.any_program
 
 foreign src/kernel trusted
+foreign src/warden trusted

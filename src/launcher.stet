@@ -1,10 +1,11 @@
-// Each copy begins as a second run of this program, which gives up the right to write outside the
-// copy's folder and then turns into the player.
+// Each copy begins as a second run of this program, which gives up the right to change files
+// outside the copy's folder and then turns into the player.
 import exec
 import io
 import system
 import ./kernel { Kernel }
 import ./settings { Settings }
+import ./warden { Wardens }
 
 const confined_flag = "--launch-confined"
 const unconfined_flag = "--launch-unconfined"
@@ -29,12 +30,19 @@ pub fn read_failure(folder: Path) -> Text? {
   io.read_text(failure_file(folder)) catch io.Error { reason: :missing, .. } { return none }
 }
 
+pub fn cannot_confine(reason: Str) -> Text {
+  "can't keep the player to its own files: {reason} (see \"confine\" in README.md)"
+}
+
+fn confine(folder: Path) {
+  Wardens.answer_to_warden("{folder}")
+  Kernel.forbid_writes_except(writable_devices + ["{folder}"])
+}
+
 // Returns only if it fails, with the reason.
 fn become_player(folder: Path, is_confined: Bool, program: Str, arguments: [Text]) -> Text {
   if is_confined {
-    Kernel.forbid_writes_except(writable_devices + ["{folder}"]) catch e {
-      return "can't keep the player to its own files: {e.message} (see \"confine\" in README.md)"
-    }
+    confine(folder) catch e { return cannot_confine(e.message) }
   }
 
   "can't start {program}: {exec.replace(exec.any_program(program, arguments))}"

@@ -10,6 +10,7 @@ import ./settings { Settings }
 import ./story { Answer, Ending, Reply }
 import ./syscalls { Processor }
 import ./trouble { Interrupted, Trouble }
+import ./warden { Warden }
 
 // This stands for the copy's folder in a reply, since no two copies have the same one.
 const folder_placeholder = "<copy>"
@@ -17,6 +18,7 @@ const folder_placeholder = "<copy>"
 pub type Player {
   child: exec.Child,
   terminal: net.ConnId,
+  warden: Warden?,  // It's only kept so that it lasts as long as the player.
   folder: Path,
   settings: Settings,
   processor: Processor?,
@@ -55,8 +57,13 @@ fn start_options(folder: Path) -> exec.Start {
   }
 }
 
+fn start_warden(folder: Path) -> Warden {
+  Warden.start("{folder}") catch e { fail Trouble { message: launcher.cannot_confine(e.message) } }
+}
+
 // `folder` is absolute, and has the folders lesson, home and tmp in it.
 pub fn Player.start(folder: Path, settings: Settings, processor: Processor?) -> Player {
+  warden: Warden? = if settings.is_confined { start_warden(folder) } else { none }
   child = match exec.start(launcher.command(folder, settings), start_options(folder)) {
     :started(started) => started
     :not_runnable => fail Trouble { message: "the player's command can't be run" }
@@ -66,7 +73,7 @@ pub fn Player.start(folder: Path, settings: Settings, processor: Processor?) -> 
 
   terminal = Exec.stream(child, :input) else panic("the input is a terminal")
   now = Clock.monotonic()
-  Player { child, terminal, folder, settings, processor, asked_at: now, active_at: now }
+  Player { child, terminal, warden, folder, settings, processor, asked_at: now, active_at: now }
 }
 
 pub fn Player.send(edit self, answer: Answer) {
