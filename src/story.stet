@@ -1,5 +1,5 @@
 // A story is what one run of the player said and was told, as a list of turns.
-import ./variable { Pattern }
+import ./variable { Pattern, differ_only_in_holes }
 
 // A Linux terminal drops the rest of a longer line.
 pub const max_answer_bytes = 4095
@@ -21,6 +21,10 @@ pub data Turn { answer: Answer?, reply: Reply }
 pub fn is_same_turn(recorded: Turn, heard: Turn, patterns: [Pattern]) -> Bool {
   claim if result {
     recorded.answer == heard.answer and recorded.reply.ending == heard.reply.ending
+  }
+
+  claim if result {
+    differ_only_in_holes(recorded.reply.text, heard.reply.text, patterns)
   }
 
   claim if recorded == heard { result }

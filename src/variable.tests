@@ -95,3 +95,37 @@ test "masking agrees with a slow model" (tokens: Tokens, letters: Letters) {
   text = letters.map(letter => letter.text).join("")
   expect with_holes(text, [Pattern.parse(source)]) == expected.bytes
 }
+
+// The model's version of a text, with the number of the pattern in place of each match.
+fn model_mask(declared: [Tokens], letters: [Letter]) -> Text {
+  if letters.is_empty() { return "" }
+
+  for index, tokens in declared {
+    if model_match(tokens, letters, 0) is some(end) {
+      return "<{index}>{model_mask(declared, letters[end..])}"
+    }
+  }
+
+  "{letters[0].text}{model_mask(declared, letters[1..])}"
+}
+
+type Declared = List<Tokens> where it.size <= 3
+
+test "with several patterns, the texts that are accepted are the model's" (
+  drawn: Declared,
+  letters: Letters,
+  extra: Letter,
+) {
+  declared = drawn.filter(tokens => tokens.any(token => token is :digits | :word | :anything))
+  sources = declared.map(tokens => tokens.map(token => token.text).join(""))
+  patterns = sources.map(source => Pattern.parse(source))
+  text = letters.map(letter => letter.text).join("")
+
+  // A text that's drawn by itself would hardly ever be the same.
+  for at in 0..=letters.size {
+    var longer = copy letters[..]
+    longer.insert(at, extra)
+    expect is_same_text(text, longer.map(letter => letter.text).join(""), patterns)
+      == (model_mask(declared, letters) == model_mask(declared, longer))
+  }
+}
