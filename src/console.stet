@@ -66,10 +66,10 @@ fn existing_point(session: Session, point: Size) -> Size {
 }
 
 fn earlier_point(session: Session, steps: Size) -> Size {
-  path = session.tree.path_to(session.point)
-  path.get(path.size - 1 - steps) else fail Trouble {
-    message: "this branch has {(path.size - 1).with_noun("answer", "answers")} to take back",
-  }
+  if session.tree.step_back(session.point, steps) is some(point) { return point }
+
+  answers = session.tree.answers_to(session.point).size.with_noun("answer", "answers")
+  fail Trouble { message: "this branch has {answers} to take back" }
 }
 
 fn go(edit session: Session, edit screen: Screen, point: Size) {
@@ -98,7 +98,20 @@ fn show_check(edit session: Session, edit screen: Screen) {
   screen.show(report.of_check(session.tree, findings, session.edition.patterns).text)
 }
 
+// The point that a request asks to be taken to, if there is one.
+spec fn destination(session: Session, wanted: Request) -> Int? {
+  match wanted {
+    :back(steps) => session.tree.point_above(session.point, steps)
+    :go(point) if point < session.tree.points.size => point
+    else => none
+  }
+}
+
 fn act(edit session: Session, edit screen: Screen, wanted: Request) {
+  // :back and :go try for the point that was asked for, whenever it exists, and for no other.
+  claim before Session.go(_, point) { destination(old session, wanted) == point }
+  claim Session.go called == (destination(old session, wanted) is not none)
+
   match wanted {
     :answer(_) if session.live.phase is :over => screen.say("the player has ended")
     :answer(text) => answer(edit session, edit screen, text)
@@ -116,6 +129,8 @@ fn act(edit session: Session, edit screen: Screen, wanted: Request) {
 
 // Returns false if the line ends the session.
 fn handle_line(edit session: Session, edit screen: Screen, line: [u8]) -> Bool {
+  claim before act(_, _, wanted) { request.parse(line) returned wanted }
+
   wanted = request.parse(line) catch refusal {
     screen.note_typed(line)
     screen.say(refusal.message)

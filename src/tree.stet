@@ -64,6 +64,29 @@ pub fn Tree.path_to(self, number: Size) -> List<Size> {
   path.reversed()
 }
 
+// The point that was current this many answers before this one, unless there weren't that many.
+pub spec fn Tree.point_above(self, number: Int, steps: Int) -> Int? {
+  decreases steps
+
+  if steps <= 0 { return number }
+  @point_above(try (try @points.get(number)).parent, steps - 1)
+}
+
+pub fn Tree.step_back(self, number: Size, steps: Size) -> Size? {
+  require number < @points.size
+  claim result == @point_above(number, steps)
+
+  var point = number
+  for taken in 0..steps {
+    invariant point < @points.size
+    invariant @point_above(point, steps - taken) == @point_above(number, steps)
+
+    point = try @points[point].parent
+  }
+
+  point
+}
+
 pub fn Tree.answers_to(self, number: Size) -> List<Answer> {
   @path_to(number).filter_map(step => @points[step].turn.answer)
 }

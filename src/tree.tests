@@ -22,3 +22,9 @@ test "a different reply, place or opening makes a new point, and the old one sta
   expect tree.record(none, turn(none, "Good morning!\n> "), []) == 7
   expect tree.points[..5] == cafe().points
 }
+
+test "a step back goes to the parent, and not to the point that was recorded before" {
+  steps: List<Size> = [0, 1, 2, 3]
+  expect steps.map(count => cafe().step_back(3, count)) == [3, 1, 0, none]
+  expect cafe().step_back(4, 1) == 0
+}
