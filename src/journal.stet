@@ -2,7 +2,7 @@
 import io
 import json { Json }
 import ./story { Answer, Ending, Reply, Turn }
-import ./tree { Point, Tree, can_be_at }
+import ./tree { Point, Tree, can_follow }
 import ./trouble { Trouble }
 
 pub const folder_name = ".takeback"
@@ -42,7 +42,7 @@ fn decode(contents: [u8], file: Path) -> Tree {
     line = json.decode_saved<Line>(text) catch e { fail damage(file, number, "{e}") }
     reply = Reply { text: line.reply, ending: line.ending }
     point = Point { parent: line.parent, turn: Turn { answer: line.answer, reply } }
-    if line.point != number or not can_be_at(point, number) {
+    if line.point != number or not can_follow(tree.points, point) {
       fail damage(file, number, "its point is out of place")
     }
 

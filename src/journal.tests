@@ -32,7 +32,12 @@ test "half a line is ignored, and the next session writes over it" {
 
 test "a damaged journal is refused, and left as it is" {
   save(cafe())
-  (good, bad) = each((`"point":3`, `"point":4`), (`"parent":1`, `"parent":7`), ("asks", "asked"))
+  (good, bad) = each(
+    (`"point":3`, `"point":4`),
+    (`"parent":1`, `"parent":7`),
+    (`"point":3,"parent":1`, `"point":3,"parent":2`),  // The player had ended there.
+    ("asks", "asked"),
+  )
   damaged = saved_text().replace(good, bad)
   io.save(file_of("cafe"), damaged)
   expect read_tree("cafe") fails Trouble { .. }

@@ -7,15 +7,17 @@ import ./variable { Pattern }
 pub data Point { parent: Size?, turn: Turn }
 
 pub type Tree { pub readonly points: List<Point> = [] }
-  claim every at, point in @points { can_be_at(point, at) }
+  claim every at, point in @points { can_follow(@points[..at], point) }
 
   // No point is ever removed, changed or renumbered.
   claim every method { @points.starts_with(old @points) }
 
-// A point comes after its parent, and has an answer unless it's a root.
-pub fn can_be_at(point: Point, number: Int) -> Bool {
+// A point comes after its parent, which asked for its answer. A root has neither.
+pub fn can_follow(earlier: [Point], point: Point) -> Bool {
   match point.parent {
-    some(parent) => parent < number and point.turn.answer is not none
+    some(parent) => parent < earlier.size
+      and earlier[parent].turn.reply.ending is :asks
+      and point.turn.answer is not none
     none => point.turn.answer is none
   }
 }
@@ -23,7 +25,7 @@ pub fn can_be_at(point: Point, number: Int) -> Bool {
 pub fn Tree.new() -> Tree { Tree {} }
 
 pub fn Tree.add(edit self, take point: Point) {
-  require can_be_at(point, @points.size)
+  require can_follow(@points, point)
   claim @points == old @points + [old point]
 
   @points.push(point)
@@ -32,7 +34,7 @@ pub fn Tree.add(edit self, take point: Point) {
 // Returns the point that this turn leads to from `parent`. If the turn is new there, as when an
 // answer gets a different reply than it used to, that's a new point beside the old ones.
 pub fn Tree.record(edit self, parent: Size?, turn: Turn, patterns: [Pattern]) -> Size {
-  require can_be_at(Point { parent, turn }, @points.size)
+  require can_follow(@points, Point { parent, turn })
   claim result < @points.size and @points[result].parent == parent
   claim is_same_turn(@points[result].turn, turn, patterns)
 
