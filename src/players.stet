@@ -1,4 +1,5 @@
 // How a session reaches the running copies of a lesson. src/stage.stet provides the real ones.
+import tasks
 import ./story { Answer, Reply }
 import ./trouble { Trouble }
 import ./variable { Pattern }
@@ -25,4 +26,20 @@ pub port Players {
 
   // Kills the copy, and removes its files.
   stop(id: CopyId) within forever -> stopped
+}
+
+// Whether the lesson couldn't be read or run, or a signal came, during the function that asks.
+pub spec fn has_met_trouble() -> Bool {
+  any Players.reload returned outcome { outcome is not :current(_) }
+    or any Players.start returned outcome { outcome is not :started(_) }
+    or any Players.send returned outcome { outcome is not :sent }
+    or any Players.poll returned outcome { outcome is not :heard(_) }
+    or any tasks.Tasks.sleep returned outcome { outcome is not :woke }
+}
+
+// Whether this copy gave this reply, during the function that asks.
+pub spec fn has_replied(id: CopyId, reply: Reply) -> Bool {
+  any Players.poll(polled) returned outcome {
+    polled == id and outcome is :heard(news) and news.reply == reply
+  }
 }

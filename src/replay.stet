@@ -1,8 +1,9 @@
 // Quietly takes a copy along a recorded path, and checks that it tells the same story.
+import ./players { Players, has_met_trouble, has_replied }
 import ./run { Run }
 import ./story { Turn, is_same_turn }
 import ./tree { Tree }
-import ./trouble { Trouble }
+import ./trouble { Interrupted, Trouble }
 import ./variable { Pattern }
 
 // The first point on a path whose reply was different, and what was heard in its place.
@@ -17,6 +18,31 @@ pub spec fn retells(tree: Tree, point: Size, heard: [Turn], patterns: [Pattern])
     }
 }
 
+// Whether these turns passed the comparison at every point above this one, and failed it here.
+pub spec fn first_differs(
+  tree: Tree,
+  found: Divergence,
+  heard: [Turn],
+  patterns: [Pattern],
+) -> Bool {
+  path = tree.lineage(found.point)
+  heard.get(path.size - 1) == found.heard and every at, step in path {
+    step < tree.points.size
+      and is_same_turn(tree.points[step].turn, heard[at], patterns) == (at < path.size - 1)
+  }
+}
+
+// Whether the function that asks has started a copy, which told the story as far as this point, was
+// given its answer and gave a different reply.
+pub spec fn has_seen_divergence(tree: Tree, found: Divergence, patterns: [Pattern]) -> Bool {
+  any replay(run) returned _ {
+    Players.start returned :started(run.id)
+      and first_differs(tree, found, run.turns, patterns)
+      and found.heard.answer == tree.points.get(found.point)?.turn.answer
+      and has_replied(run.id, found.heard.reply)
+  }
+}
+
 // The copy may be anywhere on the way already. What it has heard so far is checked too.
 pub fn replay(edit run: Run, tree: Tree, point: Size, patterns: [Pattern]) -> Divergence? {
   require point < tree.points.size
@@ -29,8 +55,29 @@ pub fn replay(edit run: Run, tree: Tree, point: Size, patterns: [Pattern]) -> Di
       and not is_same_turn(tree.points[found.point].turn, found.heard, patterns)
   }
 
+  claim if succeeds and result is some(found) { first_differs(tree, found, run.turns, patterns) }
+
+  // A fresh copy is given the recorded answers, and only what it says or does can refuse it.
+  claim if (old run).is_fresh() {
+    if fails {
+      has_met_trouble()
+    } else if result is some(found) {
+      found.heard.answer == tree.points[found.point].turn.answer
+        and has_replied(run.id, found.heard.reply)
+    }
+  }
+
+  claim if fails Interrupted(_) { has_met_trouble() }
+  claim run.id == old run.id
+
   path = tree.path_to(point)
   for at, step in path {
+    invariant run.id == old run.id
+    invariant if (old run).is_fresh() {
+      run.turns.size == at
+        and if at == 0 { run.is_fresh() } else { at == path.size or run.phase is :waiting }
+    }
+
     recorded = tree.points[step].turn
     if at == run.turns.size {
       if run.phase is :waiting and recorded.answer is some(answer) { run.send(answer) }
@@ -38,7 +85,10 @@ pub fn replay(edit run: Run, tree: Tree, point: Size, patterns: [Pattern]) -> Di
     }
 
     heard = run.turns.get(at) else fail Trouble { message: "the player ended before point {step}" }
-    if not is_same_turn(recorded, heard, patterns) { return Divergence { point: step, heard } }
+    if not is_same_turn(recorded, heard, patterns) {
+      proof tree.shares_lineage(point, at)
+      return Divergence { point: step, heard }
+    }
   }
 
   if run.turns.size > path.size {

@@ -1,6 +1,6 @@
 // A running copy of the lesson, and all that it has been told and has said.
 import tasks
-import ./players { CopyId, Players }
+import ./players { CopyId, Players, has_met_trouble, has_replied }
 import ./story { Answer, Turn }
 import ./trouble { Interrupted }
 
@@ -8,14 +8,32 @@ import ./trouble { Interrupted }
 pub type Phase = replying(Answer?) | waiting | over
 
 pub type Run {
-  id: CopyId,
+  pub readonly id: CopyId,
   pub readonly turns: List<Turn> = [],
   pub readonly phase: Phase = :replying(none),
   // Whether it has printed or ended since its last turn, without being asked.
   pub readonly has_moved_on: Bool = false,
 }
+  claim every method { @id == old @id and @turns.starts_with(old @turns) }
+
+pub spec fn Run.is_fresh(self) -> Bool { @turns.is_empty() and @phase == :replying(none) }
+
+// Whether it has finished the reply that it was giving in `earlier`, and done nothing else.
+spec fn Run.is_one_turn_past(self, earlier: Run) -> Bool {
+  earlier.phase is :replying(answer)
+    and @turns.last() is some(turn)
+    and @turns == earlier.turns + [turn]
+    and turn.answer == answer
+    and @phase == if turn.reply.ending is :asks { :waiting } else { :over }
+}
 
 pub fn Run.start() -> Run {
+  claim if fails {
+    has_met_trouble()
+  } else {
+    result.is_fresh() and Players.start returned :started(result.id)
+  }
+
   match Players.start() {
     :started(id) => Run { id }
     :failed(trouble) => fail trouble
@@ -25,6 +43,9 @@ pub fn Run.start() -> Run {
 
 pub fn Run.send(edit self, answer: Answer) {
   require @phase is :waiting
+  claim Players.send.calls.size == 1 and Players.send(id: @id, answer: answer) called
+  claim if fails { has_met_trouble() } else { @phase == :replying(answer) }
+  claim @turns == old @turns
 
   if Players.send(@id, answer) is not :sent { fail Interrupted {} }
   @phase = :replying(answer)
@@ -33,6 +54,12 @@ pub fn Run.send(edit self, answer: Answer) {
 
 // Returns what it has printed since the last poll, without waiting.
 pub fn Run.poll(edit self) -> List<u8> {
+  claim if fails { has_met_trouble() }
+
+  // A turn is never made up.
+  claim @turns == old @turns
+    or (@is_one_turn_past(old self) and has_replied(@id, @turns[@turns.size - 1].reply))
+
   if @phase is :over { return [] }
 
   news = match Players.poll(@id) {
@@ -58,8 +85,17 @@ pub fn Run.poll(edit self) -> List<u8> {
 
 // Waits for the reply that it's giving, if any, and passes each piece to `show` as it comes.
 pub fn Run.finish_reply(edit self, show: fn([u8])) {
+  claim if fails { has_met_trouble() }
+  claim if succeeds and old @phase is :replying(_) {
+    @is_one_turn_past(old self) and has_replied(@id, @turns[@turns.size - 1].reply)
+  }
+
   var pause = 100us
   while @phase is :replying(_) {
+    invariant @id == old @id
+    invariant (@turns == old @turns and @phase == old @phase)
+      or (@is_one_turn_past(old self) and has_replied(@id, @turns[@turns.size - 1].reply))
+
     if tasks.sleep(pause) is not :woke { fail Interrupted {} }
 
     text = @poll()

@@ -1,7 +1,7 @@
 // A designer's sitting: the tree, the point that they're at, and the copy that takes their answers.
 import ./check { Finding }
-import ./players { Edition, Players }
-import ./replay { Divergence, replay, retells }
+import ./players { Edition, Players, has_met_trouble }
+import ./replay { Divergence, has_seen_divergence, replay, retells }
 import ./run { Run }
 import ./spares { Spares }
 import ./story { Answer, Turn }
@@ -72,6 +72,13 @@ pub fn Session.go(edit self, point: Size) -> Divergence? {
     @point == point and retells(@tree, point, @live.turns, @edition.patterns)
   } else {
     @point == old @point and @live == old @live
+  }
+
+  // It's only refused for a cause, and never because of a spare.
+  claim if fails { has_met_trouble() }
+  claim if fails Trouble(_) { Players.reload returned :failed(_) or Run.start called }
+  claim if succeeds and result is some(found) {
+    @tree.path_to(point).has(found.point) and has_seen_divergence(@tree, found, @edition.patterns)
   }
 
   claim @tree.points == old @tree.points

@@ -46,9 +46,27 @@ pub fn Tree.record(edit self, parent: Size?, turn: Turn, patterns: [Pattern]) ->
   @points.size - 1
 }
 
-// Returns the points from a root down to this one.
+// The points from a root down to this one.
+pub spec fn Tree.lineage(self, number: Size) -> [Size] {
+  decreases number
+  claim result.last() == number
+
+  if @points.get(number)?.parent is some(parent) and parent < number {
+    @lineage(parent) + [number]
+  } else {
+    [number]
+  }
+}
+
+// All the branches through a point have the same way to it.
+pub proof fn Tree.shares_lineage(self, number: Size, at: Size) {
+  require at < @lineage(number).size
+  claim @lineage(@lineage(number)[at]) == @lineage(number)[..at + 1]
+}
+
 pub fn Tree.path_to(self, number: Size) -> List<Size> {
   require number < @points.size
+  claim result == @lineage(number)
   claim result.last() == number
   claim every step in result { step < @points.size }
   claim @points[result[0]].parent is none
@@ -57,6 +75,7 @@ pub fn Tree.path_to(self, number: Size) -> List<Size> {
   var path: List<Size> = [number], top = number
   while @points[top].parent is some(parent) {
     invariant path.last() == top
+    invariant @lineage(top) + path[..path.size - 1].reversed() == @lineage(number)
     invariant every at in 1..path.size { @points[path[at - 1]].parent == path[at] }
 
     path.push(parent)
