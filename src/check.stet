@@ -1,5 +1,6 @@
 // Finds which branches still hold, by replaying each of them in a fresh copy.
-import ./replay { Divergence, replay }
+import ./players { has_met_trouble }
+import ./replay { Divergence, has_heard_again, has_seen_divergence, replay }
 import ./run { Run }
 import ./story { Answer, Ending }
 import ./tree { Tree }
@@ -8,7 +9,22 @@ import ./variable { Pattern }
 // A branch is named by its last point. It holds if it has no divergence.
 pub data Finding { tip: Size, divergence: Divergence? }
 
+// Whether a copy that the function that asks has started bears this finding out.
+spec fn is_founded(finding: Finding, tree: Tree, patterns: [Pattern]) -> Bool {
+  match finding.divergence {
+    none => has_heard_again(tree, finding.tip, patterns)
+    some(found) =>
+      tree.lineage(finding.tip).has(found.point) and has_seen_divergence(tree, found, patterns)
+  }
+}
+
 fn replay_afresh(tree: Tree, tip: Size, patterns: [Pattern]) -> Divergence? {
+  claim if fails {
+    has_met_trouble()
+  } else {
+    is_founded(Finding { tip, divergence: result }, tree, patterns)
+  }
+
   var run = Run.start()
   divergence = replay(edit run, tree, tip, patterns) catch e {
     run.stop()
@@ -21,15 +37,20 @@ fn replay_afresh(tree: Tree, tip: Size, patterns: [Pattern]) -> Divergence? {
 
 pub fn check_branches(tree: Tree, patterns: [Pattern]) -> List<Finding> {
   claim if succeeds { result.map(finding => finding.tip) == tree.tips() }
-  claim if succeeds {
-    every finding in result {
-      if finding.divergence is none { replay(point: finding.tip) returned none }
-    }
+  claim if fails {
+    has_met_trouble()
+  } else {
+    every finding in result { is_founded(finding, tree, patterns) }
   }
 
   // The branches below a point that has diverged needn't be played to find that again.
   var diverged = Map<Size, Divergence>(), findings = List<Finding>()
   for tip in tree.tips() {
+    invariant every finding in findings { is_founded(finding, tree, patterns) }
+    invariant every point, found in diverged {
+      found.point == point and has_seen_divergence(tree, found, patterns)
+    }
+
     divergence: Divergence? = match tree.path_to(tip).first_where(step => diverged.has(step)) {
       some(step) => diverged[step]
       none => replay_afresh(tree, tip, patterns)

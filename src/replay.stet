@@ -32,6 +32,13 @@ pub spec fn first_differs(
   }
 }
 
+// Whether the function that asks has started a copy, which told the whole story of this point.
+pub spec fn has_heard_again(tree: Tree, point: Size, patterns: [Pattern]) -> Bool {
+  any replay(run) returned _ {
+    Players.start returned :started(run.id) and retells(tree, point, run.turns, patterns)
+  }
+}
+
 // Whether the function that asks has started a copy, which told the story as far as this point, was
 // given its answer and gave a different reply.
 pub spec fn has_seen_divergence(tree: Tree, found: Divergence, patterns: [Pattern]) -> Bool {

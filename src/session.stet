@@ -123,6 +123,10 @@ pub fn Session.retake(edit self, point: Size, show: fn([u8])) {
 }
 
 pub fn Session.check_branches(edit self) -> List<Finding> {
+  claim if succeeds {
+    check.check_branches(tree: @tree, patterns: @edition.patterns) returned result
+  }
+
   @refresh()
   check.check_branches(@tree, @edition.patterns)
 }
