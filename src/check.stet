@@ -69,6 +69,31 @@ fn Branch.of(tree: Tree, tip: Size) -> Branch {
   Branch { tip, answers: tree.answers_to(tip), ending: tree.points[tip].turn.reply.ending }
 }
 
+// The rule in NOTES.md, for whether the branch `newer` takes the place of `older` if it holds.
+spec fn takes_place_of(tree: Tree, newer: Size, older: Size) -> Bool {
+  (given, wanted) = (tree.answers_along(newer), tree.answers_along(older))
+  ending = tree.points.get(newer)?.turn.reply.ending
+  if ending is not some(:asks | :exited(0)) {
+    given == wanted and ending == tree.points.get(older)?.turn.reply.ending
+  } else {
+    wanted.is_prefix_of(given)
+      or (ending is some(:exited(0)) and given.size >= 1 and given.is_prefix_of(wanted))
+  }
+}
+
+spec fn is_retaken_as(tree: Tree, findings: [Finding], older: Size, newer: Size) -> Bool {
+  findings.has(Finding { tip: newer, divergence: none }) and takes_place_of(tree, newer, older)
+}
+
+// Whether every branch holds or was retaken.
+pub spec fn is_all_well(tree: Tree, findings: [Finding]) -> Bool {
+  every finding in findings {
+    finding.divergence is none or any other in findings {
+      other.divergence is none and takes_place_of(tree, other.tip, finding.tip)
+    }
+  }
+}
+
 // Whether this branch was given the other's answers, or all that the lesson now takes of them. A
 // crash doesn't count, or meeting one would hide the branches that it broke.
 fn Branch.retakes(self, other: Branch) -> Bool {
@@ -83,6 +108,15 @@ fn Branch.retakes(self, other: Branch) -> Bool {
 
 // Maps each branch that diverges to a branch that holds and has taken its place, if there is one.
 pub fn find_retakes(tree: Tree, findings: [Finding]) -> Map<Size, Size> {
+  claim every older, newer in result { is_retaken_as(tree, findings, older, newer) }
+  claim every finding in findings {
+    if finding.divergence is not none and not result.has(finding.tip) {
+      every other in findings {
+        not (other.divergence is none and takes_place_of(tree, other.tip, finding.tip))
+      }
+    }
+  }
+
   holding =
     findings.filter(finding => finding.divergence is none).map(held => Branch.of(tree, held.tip))
   var retakes = Map<Size, Size>()

@@ -36,6 +36,19 @@ fn play(lesson: Path) -> u8 {
 }
 
 fn check_lesson(lesson: Path) -> u8 {
+  // It checks this lesson's saved tree by its own patterns, and the exit code says how that went.
+  claim before check.check_branches(tree, patterns) {
+    journal.read_tree(lesson) returned tree
+      and last Settings.read(lesson) returned settings
+      and settings.patterns == patterns
+  }
+
+  claim if succeeds {
+    any check.check_branches(tree, _) returned findings {
+      result == if check.is_all_well(tree, findings) { 0 } else { 1 }
+    }
+  }
+
   settings = Settings.read(lesson)
   tree = journal.read_tree(lesson)
   findings = with_stage(lesson, settings, (edit stage) => with Players = edit stage {
@@ -53,6 +66,8 @@ fn print_tree(lesson: Path) -> u8 {
 }
 
 fn run(command: Command) -> u8 {
+  claim if command is :check(_) { check_lesson returned result or result == 2 }
+
   match command {
     :play(lesson) => play(lesson.path())
     :check(lesson) => check_lesson(lesson.path())
@@ -68,6 +83,9 @@ fn run(command: Command) -> u8 {
 }
 
 fn main() -> u8 {
+  claim before run(command) { cli.read<Command> returned command }
+  claim run returned result or cli.read<Command> failed _ or result == 127
+
   if launcher.launch_if_asked() is some(failure_code) { return failure_code }
 
   command = cli.read<Command>("takeback") catch e { return cli.report(e) }

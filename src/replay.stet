@@ -11,6 +11,8 @@ pub data Divergence { point: Size, heard: Turn }
 
 // Whether these are all the turns from the opening to this point, as they were recorded.
 pub spec fn retells(tree: Tree, point: Size, heard: [Turn], patterns: [Pattern]) -> Bool {
+  opaque
+
   point < tree.points.size
     and heard.size == tree.path_to(point).size
     and every at, step in tree.path_to(point) {
@@ -25,6 +27,8 @@ pub spec fn first_differs(
   heard: [Turn],
   patterns: [Pattern],
 ) -> Bool {
+  opaque
+
   path = tree.lineage(found.point)
   heard.get(path.size - 1) == found.heard and every at, step in path {
     step < tree.points.size
@@ -79,7 +83,13 @@ pub fn replay(edit run: Run, tree: Tree, point: Size, patterns: [Pattern]) -> Di
 
   path = tree.path_to(point)
   for at, step in path {
-    invariant run.id == old run.id
+    invariant run.id == old run.id and run.turns.size >= at
+
+    // The proof is found without this, but far more slowly.
+    invariant every earlier in 0..at {
+      is_same_turn(tree.points[path[earlier]].turn, run.turns[earlier], patterns)
+    }
+
     invariant if (old run).is_fresh() {
       run.turns.size == at
         and if at == 0 { run.is_fresh() } else { at == path.size or run.phase is :waiting }

@@ -68,6 +68,13 @@ fn name_branch(tree: Tree, tip: Size) -> Text {
 }
 
 pub fn of_check(tree: Tree, findings: [Finding], patterns: [Pattern]) -> CheckReport {
+  claim result.has_passed == check.is_all_well(tree, findings)
+
+  // An edit that breaks every branch never passes.
+  claim if result.has_passed and not findings.is_empty() {
+    findings.any(finding => finding.divergence is none)
+  }
+
   retakes = check.find_retakes(tree, findings)
   var text = "", shown = Set<Size>()
   for finding in findings {
@@ -88,5 +95,6 @@ pub fn of_check(tree: Tree, findings: [Finding], patterns: [Pattern]) -> CheckRe
   holding = findings.count(finding => finding.divergence is none)
   diverging = findings.size - holding - retakes.size
   text.add("{holding} holding, {diverging} diverging, {retakes.size} retaken\n")
-  CheckReport { text, has_passed: diverging == 0 }
+  has_passed = findings.all(finding => finding.divergence is none or retakes.has(finding.tip))
+  CheckReport { text, has_passed }
 }

@@ -108,7 +108,13 @@ pub fn Tree.step_back(self, number: Size, steps: Size) -> Size? {
   point
 }
 
+pub spec fn Tree.answers_along(self, number: Size) -> [Answer] {
+  @lineage(number).filter_map(step => @points.get(step)?.turn.answer)
+}
+
 pub fn Tree.answers_to(self, number: Size) -> List<Answer> {
+  claim result == @answers_along(number)
+
   @path_to(number).filter_map(step => @points[step].turn.answer)
 }
 
