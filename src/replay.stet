@@ -79,11 +79,12 @@ pub fn replay(edit run: Run, tree: Tree, point: Size, patterns: [Pattern]) -> Di
   }
 
   claim if fails Interrupted(_) { has_met_trouble() }
-  claim run.id == old run.id
+  claim run.id == old run.id and run.has_ever_moved_on == old run.has_ever_moved_on
 
   path = tree.path_to(point)
   for at, step in path {
     invariant run.id == old run.id and run.turns.size >= at
+    invariant run.has_ever_moved_on == old run.has_ever_moved_on
 
     // The proof is found without this, but far more slowly.
     invariant every earlier in 0..at {

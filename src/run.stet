@@ -13,6 +13,8 @@ pub type Run {
   pub readonly phase: Phase = :replying(none),
   // Whether it has printed or ended since its last turn, without being asked.
   pub readonly has_moved_on: Bool = false,
+  // The same, but an answer doesn't clear it.
+  pub readonly has_ever_moved_on: ProofOnly<Bool> = proof_only(false),
 }
   claim every method { @id == old @id and @turns.starts_with(old @turns) }
 
@@ -31,7 +33,9 @@ pub fn Run.start() -> Run {
   claim if fails {
     has_met_trouble()
   } else {
-    result.is_fresh() and Players.start returned :started(result.id)
+    result.is_fresh()
+      and not result.has_ever_moved_on
+      and Players.start returned :started(result.id)
   }
 
   match Players.start() {
@@ -45,11 +49,17 @@ pub fn Run.send(edit self, answer: Answer) {
   require @phase is :waiting
   claim Players.send.calls.size == 1 and Players.send(id: @id, answer: answer) called
   claim if fails { has_met_trouble() } else { @phase == :replying(answer) }
-  claim @turns == old @turns
+  claim @turns == old @turns and @has_ever_moved_on == old @has_ever_moved_on
 
   if Players.send(@id, answer) is not :sent { fail Interrupted {} }
   @phase = :replying(answer)
   @has_moved_on = false
+}
+
+spec fn has_spoken() -> Bool {
+  any Players.poll returned outcome {
+    outcome is :heard(news) and (news.text.size > 0 or news.reply is not none)
+  }
 }
 
 // Returns what it has printed since the last poll, without waiting.
@@ -59,6 +69,12 @@ pub fn Run.poll(edit self) -> List<u8> {
   // A turn is never made up.
   claim @turns == old @turns
     or (@is_one_turn_past(old self) and has_replied(@id, @turns[@turns.size - 1].reply))
+
+  // Whatever it does unasked is noticed.
+  claim Players.poll.calls.size == if old @phase is :over { 0 } else { 1 }
+  claim before Players.poll(id) { id == old @id }
+  claim @has_ever_moved_on == (old @has_ever_moved_on or (old @phase is :waiting and has_spoken()))
+  claim @has_moved_on == (old @has_moved_on or (old @phase is :waiting and has_spoken()))
 
   if @phase is :over { return [] }
 
@@ -73,6 +89,7 @@ pub fn Run.poll(edit self) -> List<u8> {
 
   if @phase is :waiting and (news.reply is not none or not news.text.is_empty()) {
     @has_moved_on = true
+    @has_ever_moved_on = proof_only(true)
   }
 
   if news.reply is some(reply) {
@@ -90,9 +107,11 @@ pub fn Run.finish_reply(edit self, show: fn([u8])) {
     @is_one_turn_past(old self) and has_replied(@id, @turns[@turns.size - 1].reply)
   }
 
+  claim @has_ever_moved_on == old @has_ever_moved_on
+
   var pause = 100us
   while @phase is :replying(_) {
-    invariant @id == old @id
+    invariant @id == old @id and @has_ever_moved_on == old @has_ever_moved_on
     invariant (@turns == old @turns and @phase == old @phase)
       or (@is_one_turn_past(old self) and has_replied(@id, @turns[@turns.size - 1].reply))
 

@@ -18,6 +18,9 @@ pub type Session {
   // Nothing that a designer does removes or changes a point.
   claim every method { @tree.points.starts_with(old @tree.points) }
 
+  // Taking up an edit leaves no spare.
+  claim every method { @edition.number == old @edition.number or @spares.is_empty() }
+
 fn current_edition() -> Edition {
   match Players.reload() {
     :current(edition) => edition
@@ -80,6 +83,22 @@ pub fn Session.go(edit self, point: Size) -> Divergence? {
   claim if succeeds and result is some(found) {
     @tree.path_to(point).has(found.point) and has_seen_divergence(@tree, found, @edition.patterns)
   }
+
+  // The copy is new, or else it's a spare that was silent when it was polled just now, and the
+  // lesson hasn't been edited since the spares were last cleared.
+  claim if succeeds {
+    last Players.reload returned :current(edition) and edition == @edition
+  }
+
+  claim if succeeds and result is none {
+    id = @live.id
+    Players.start returned :started(id)
+      or ((old @spares).has(id)
+        and @edition.number == old @edition.number
+        and Players.poll(id) called)
+  }
+
+  claim if succeeds and result is none { not @live.has_ever_moved_on }
 
   claim @tree.points == old @tree.points
 

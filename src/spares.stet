@@ -1,6 +1,6 @@
 // Spare copies, which are parked ahead of time at the points that a designer is likely to go to.
 // They only save time. A spare that's taken is checked from its opening, like any other copy.
-import ./players { Edition }
+import ./players { CopyId, Edition, Players }
 import ./run { Run }
 import ./story { is_same_turn }
 import ./tree { Tree }
@@ -17,6 +17,16 @@ pub type Spares {
   // The points where a spare failed or wouldn't wait. They aren't tried again until an edit.
   given_up: Set<Size> = Set(),
 }
+  // One that speaks or ends while it's waiting doesn't stay a spare.
+  claim have_kept_still(@spares)
+
+spec fn have_kept_still(spares: [Spare]) -> Bool {
+  every spare in spares { not spare.run.has_ever_moved_on }
+}
+
+pub spec fn Spares.has(self, id: CopyId) -> Bool { @spares.any(spare => spare.run.id == id) }
+
+pub spec fn Spares.is_empty(self) -> Bool { @spares.is_empty() }
 
 pub fn Spares.new() -> Spares { Spares {} }
 
@@ -43,6 +53,8 @@ fn Spare.is_parked(self) -> Bool { @run.turns.size == @route.size }
 
 // Moves it on if it's ready, without waiting. Returns false if it's no longer of any use.
 fn Spare.advance(edit self, tree: Tree, patterns: [Pattern]) -> Bool {
+  claim if fails or result { @run.has_ever_moved_on == old @run.has_ever_moved_on }
+
   was_replying = @is_replying()
   _ = @run.poll() catch Trouble(_) { return false }  // A fresh copy will report it.
   if @is_replying() { return true }
@@ -62,6 +74,9 @@ fn Spare.advance(edit self, tree: Tree, patterns: [Pattern]) -> Bool {
 
 // Removes the spare that's furthest along this path.
 fn take_furthest(edit spares: List<Spare>, path: [Size]) -> Spare? {
+  claim every spare in spares { (old spares).has(spare) }
+  claim if result is some(spare) { (old spares).has(spare) }
+
   // A point's number is higher than those of the points above it.
   furthest = try spares.find_max_by(spare => (path.has(spare.point()), spare.point()))
   if path.has(spares[furthest].point()) { spares.remove(furthest) } else { none }
@@ -73,10 +88,14 @@ fn Spares.aim(edit self, tree: Tree, point: Size, count: Size) {
   @goals = likely_points(tree, point, count)
   var free = List<Spare>()
   for spare in take replace(edit @spares, []) {
+    invariant have_kept_still(@spares) and have_kept_still(free)
+
     if @goals.has(spare.goal()) { @spares.push(spare) } else { free.push(spare) }
   }
 
   for goal in @unserved_goals() {
+    invariant have_kept_still(@spares) and have_kept_still(free)
+
     route = tree.path_to(goal)
     if take_furthest(edit free, route) is some(spare) { @spares.push(Spare { ..spare, route }) }
   }
@@ -103,6 +122,8 @@ pub fn Spares.tend(edit self, tree: Tree, point: Size, edition: Edition) -> Bool
   if @aimed_from != point { @aim(tree, point, edition.spare_count) }
 
   for at in reverse 0..@spares.size {
+    invariant have_kept_still(@spares)
+
     if not @spares[at].advance(tree, edition.patterns) {
       lost = @spares.remove(at)
       lost.run.stop()
@@ -117,6 +138,11 @@ pub fn Spares.tend(edit self, tree: Tree, point: Size, edition: Edition) -> Bool
 
 // Gives up the spare that's furthest along this path, unless it has done anything unasked.
 pub fn Spares.take_for(edit self, path: [Size]) -> Run? {
+  claim if (old self).is_empty() { @is_empty() }
+  claim if succeeds and result is some(run) {
+    (old self).has(run.id) and Players.poll(run.id) called and not run.has_ever_moved_on
+  }
+
   var run = (try take_furthest(edit @spares, path)).run
   @aimed_from = none
   _ = run.poll() catch Trouble(_) { [] }  // That leaves it over.

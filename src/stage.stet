@@ -72,6 +72,16 @@ fn Stage.start_copy(edit self) -> CopyId {
 }
 
 fn Stage.reload_lesson(edit self) -> Edition {
+  // An edition's number is only given again if the lesson has the stamp that it had then.
+  claim if succeeds {
+    last Stamp.of(old @lesson) returned stamp
+      and @stamp == stamp
+      and result.number == @edition_number
+      and @edition_number == old @edition_number + if old @stamp == stamp { 0 } else { 1 }
+  } else {
+    @stamp == old @stamp and @edition_number == old @edition_number
+  }
+
   // The stamp comes first, so an edit that's made while anything is being read changes the next
   // one.
   stamp = Stamp.of(@lesson)
