@@ -41,6 +41,12 @@ fn confine(folder: Path) {
 
 // Returns only if it fails, with the reason.
 fn become_player(folder: Path, is_confined: Bool, program: Str, arguments: [Text]) -> Text {
+  // A player that should be confined never starts unless the kernel has taken both restrictions.
+  claim before exec.replace(_, _) {
+    not is_confined
+      or (Wardens.answer_to_warden returned _ and Kernel.forbid_writes_except returned _)
+  }
+
   if is_confined {
     confine(folder) catch e { return cannot_confine(e.message) }
   }

@@ -94,7 +94,15 @@ fn Player.drain(edit self) {
   }
 }
 
+spec fn has_seen_a_reader() -> Bool {
+  any activity.observe returned seen {
+    seen is some(threads) and threads.any(thread => thread.role is :reading | :listening)
+  }
+}
+
 fn Player.is_asking(edit self) -> Bool {
+  claim if result { has_seen_a_reader() }
+
   pid = Exec.pid(@child)
   threads = activity.observe(pid, @processor) else []
   readers = threads.filter(thread => thread.role is :reading | :listening)
@@ -131,6 +139,15 @@ fn Player.exit_status(self) -> Ending {
 }
 
 fn Player.find_ending(edit self) -> Ending? {
+  claim if succeeds and result is some(ending) {
+    match ending {
+      :asks => has_seen_a_reader()
+      :exited(_) | :killed(_) => Exec.has_ended returned true
+      :timed_out => any Clock.monotonic returned now { now - @asked_at >= @settings.timeout }
+      :too_long => @text.size > @settings.max_reply_bytes
+    }
+  }
+
   @drain()
   ending: Ending? = if Exec.has_ended(@child) {
     @exit_status()
@@ -149,6 +166,10 @@ fn Player.find_ending(edit self) -> Ending? {
 }
 
 pub fn Player.poll(edit self) -> News {
+  claim if succeeds {
+    last Player.find_ending returned found and found == result.reply?.ending
+  }
+
   known_size = @text.size
   found = @find_ending()
   @text.truncate(@settings.max_reply_bytes)
