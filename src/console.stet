@@ -130,6 +130,7 @@ fn act(edit session: Session, edit screen: Screen, wanted: Request) {
 // Returns false if the line ends the session.
 fn handle_line(edit session: Session, edit screen: Screen, line: [u8]) -> Bool {
   claim before act(_, _, wanted) { request.parse(line) returned wanted }
+  claim session.tree.points.starts_with(old session.tree.points)
 
   wanted = request.parse(line) catch refusal {
     screen.note_typed(line)
@@ -168,6 +169,13 @@ fn wait_for_line(edit session: Session, edit screen: Screen, edit keyboard: Keyb
 }
 
 pub fn play(edit journal: Journal, take tree: Tree) {
+  // No line is read until the tree has been saved, with every point that it started with.
+  claim before wait_for_line(session, _, _) {
+    session.tree.points.starts_with(old tree.points)
+      and last Journal.catch_up(_, saved) returned _
+      and saved.points == session.tree.points
+  }
+
   var screen = Screen.new(), keyboard = Keyboard {}
   screen.say(":help lists the commands")
   var session = Session.open(tree, piece => stream(edit screen, piece))

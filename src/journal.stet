@@ -66,6 +66,16 @@ pub fn read_tree(lesson: Path) -> Tree {
 }
 
 pub fn Journal.open(lesson: Path) -> (Journal, Tree) {
+  // It never cuts into a whole line, or into a journal that it can't read.
+  claim before io.Appender.cut_to(_, size) {
+    last io.File.read_all returned contents
+      and decode(contents) returned _
+      and size <= contents.size
+      and not contents[size..].has('\n')
+  }
+
+  claim if succeeds { result.0.saved_count == result.1.points.size }
+
   io.make_folders("{lesson}/.takeback")
   var log = io.open_appender(file_of(lesson), wait: 0s) catch io.Error { reason: :busy, .. } {
     fail Trouble { message: "another session is playing this lesson" }
@@ -79,6 +89,12 @@ pub fn Journal.open(lesson: Path) -> (Journal, Tree) {
 
 // Saves the points that the tree has gained since the last call, and waits for the disk.
 pub fn Journal.catch_up(edit self, tree: Tree) {
+  claim if succeeds and old @saved_count <= tree.points.size {
+    @saved_count == tree.points.size
+      and io.Appender.add.calls.size == tree.points.size - old @saved_count
+      and after io.Appender.add returned _ { io.Appender.sync returned _ }
+  }
+
   if @saved_count == tree.points.size { return }
 
   for number in @saved_count..tree.points.size { @log.add(encode(number, tree.points[number])) }

@@ -1,10 +1,10 @@
 // A designer's sitting: the tree, the point that they're at, and the copy that takes their answers.
 import ./check { Finding }
-import ./players { Edition, Players, has_met_trouble }
+import ./players { Edition, Players, has_met_trouble, has_replied }
 import ./replay { Divergence, has_seen_divergence, replay, retells }
 import ./run { Run }
 import ./spares { Spares }
-import ./story { Answer, Turn }
+import ./story { Answer, Turn, is_same_turn }
 import ./tree { Tree }
 import ./trouble { Interrupted, Trouble }
 
@@ -42,6 +42,8 @@ fn hear_opening(show: fn([u8])) -> Run {
 
 // Starts the lesson from its opening. `show` gets what the player prints, as it comes.
 pub fn Session.open(take tree: Tree, show: fn([u8])) -> Session {
+  claim if succeeds { result.tree.points.starts_with(old tree.points) }
+
   edition = current_edition()
   live = hear_opening(show)
   point = tree.record(none, live.turns[0], edition.patterns)
@@ -62,6 +64,15 @@ pub fn Session.last_turn(self) -> Turn {
 
 pub fn Session.answer(edit self, answer: Answer, show: fn([u8])) {
   require @live.phase is :waiting
+
+  // What the copy said to this answer is recorded below the point where it was given.
+  claim if succeeds {
+    turn = @live.turns[@live.turns.size - 1]
+    turn.answer == answer
+      and has_replied(@live.id, turn.reply)
+      and @tree.points[@point].parent == old @point
+      and is_same_turn(@tree.points[@point].turn, turn, @edition.patterns)
+  }
 
   @live.send(answer)
   @live.finish_reply(show)
