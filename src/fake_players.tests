@@ -1,13 +1,15 @@
 // A stand-in for a lesson, for the tests of everything above the port Players.
 import ./players { CopyId, Edition, News, Players }
 import ./story { Answer, Reply }
+import ./trouble { Trouble }
 import ./variable { Pattern }
 
 pub data FakeCopy {
   script: Map<Text, Text>,
   answers: List<Text> = [],
   is_replying: Bool = true,
-  unprompted: Text = "",  // what it prints at its next poll, while it's waiting
+  unprompted: Text = "",   // what it prints at its next poll, while it's waiting
+  has_quit: Bool = false,  // whether it has ended while it was waiting
 }
 
 // A copy says which answers it has had, as in "after a b>", and exits after the answer "bye".
@@ -20,7 +22,12 @@ pub data FakePlayers {
   edit_count: Int = 0,
   running: Map<CopyId, FakeCopy> = Map(),
   started_count: Int = 0,
+  failures: List<Bool> = [],  // whether each of the next starts and polls fails
 }
+
+const broken = Trouble { message: "broken" }
+
+fn FakePlayers.should_fail(edit self) -> Bool { not @failures.is_empty() and @failures.remove(0) }
 
 pub fn FakePlayers.edit_script(edit self, answers: Str, reply: Str) {
   @script[answers] = reply
@@ -37,6 +44,8 @@ pub FakePlayers is Players {
   }
 
   fn start(edit self) -> Players.start {
+    if @should_fail() { return :failed(broken) }
+
     @started_count += 1
     @running[CopyId(@started_count)] = FakeCopy { script: @script }
     :started(CopyId(@started_count))
@@ -51,9 +60,13 @@ pub FakePlayers is Players {
   }
 
   fn poll(edit self, id: CopyId) -> Players.poll {
+    if @should_fail() { return :failed(broken) }
+
     edit fake = @find(id)
     if not fake.is_replying {
-      return :heard(News { text: replace(edit fake.unprompted, "").into_bytes(), reply: none })
+      text = replace(edit fake.unprompted, "").into_bytes()
+      reply: Reply? = if fake.has_quit { Reply { text, ending: :exited(1) } } else { none }
+      return :heard(News { text, reply })
     }
 
     fake.is_replying = false

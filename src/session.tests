@@ -155,3 +155,49 @@ test "any sitting agrees with a model, whatever its spares are doing" (
     expect Players.running.size <= 1 + spare_count
   }
 }
+
+// The lesson isn't edited here, so a step either fails or finds no divergence.
+fn Session.take_risky_step(edit self, step: Step) {
+  match step {
+    :answer(word) => if @live.phase is :waiting { @say(word.text) }
+    :go(choice) => {
+      (from, live_id, to) = (@point, @live.id, @pick(choice))
+      divergence = @go(to) catch Trouble(_) {
+        expect @point == from and @live.id == live_id
+        return
+      }
+
+      expect divergence is none and @point == to and @live.turns == @recorded_turns()
+    }
+    :retake(choice) => @retake(@pick(choice), _ => {})
+    :check => {
+      findings = @check_branches()
+      expect findings.all(finding => finding.divergence is none)
+    }
+    :think(rounds) => for _ in 0..rounds { _ = @tend_spares() }
+    :edit_reply(_, _) | :nag => {}
+  }
+}
+
+const risky_call_count = 40
+
+type CallNumber = Int where 0 <= it < risky_call_count
+
+test "copies that fail at any time cause no divergence, and are all stopped" (
+  steps: List<Step>,
+  spare_count: Few,
+  failing_calls: List<CallNumber>,
+) {
+  Players.spare_count = spare_count
+  var session = play("a b a")
+  Players.failures = List.filled_by(risky_call_count, call => failing_calls.has(call))
+  for step in steps {
+    session.take_risky_step(step) catch Trouble(trouble) { expect trouble.message == "broken" }
+    expect Players.running.has(session.live.id) and Players.running.size <= 1 + spare_count
+  }
+
+  // The edit retires the spares.
+  Players.failures.clear()
+  Players.edit_count += 1
+  expect session.go(3) is none and Players.running.keys() == [session.live.id]
+}

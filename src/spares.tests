@@ -56,6 +56,14 @@ test "a spare that has spoken unasked isn't used" {
   expect session.go(0) is none and Players.started_count == 3 and Players.running.size == 1
 }
 
+test "a spare that has ended while it was parked isn't used, whenever that's noticed" {
+  var session = play_slowly("a")
+  for id, edit fake in Players.running { fake.has_quit = id != session.live.id }
+  if each(true, false) { _ = session.tend_spares() }
+  expect session.go(0) is none and session.live.phase is :waiting
+  expect Players.started_count == 3 and Players.running.size == 1
+}
+
 test "a fresh copy gets a turn if the spare diverges" {
   var session = play_slowly("a b")
   for _, edit fake in Players.running { fake.script["a b"] = "You took your time!" }
