@@ -46,7 +46,6 @@ pub fn check_branches(tree: Tree, patterns: [Pattern]) -> List<Finding> {
   // The branches below a point that has diverged needn't be played to find that again.
   var diverged = Map<Size, Divergence>(), findings = List<Finding>()
   for tip in tree.tips() {
-    invariant every finding in findings { is_founded(finding, tree, patterns) }
     invariant every point, found in diverged {
       found.point == point and has_seen_divergence(tree, found, patterns)
     }

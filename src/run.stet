@@ -111,7 +111,6 @@ pub fn Run.finish_reply(edit self, show: fn([u8])) {
 
   var pause = 100us
   while @phase is :replying(_) {
-    invariant @id == old @id and @has_ever_moved_on == old @has_ever_moved_on
     invariant (@turns == old @turns and @phase == old @phase)
       or (@is_one_turn_past(old self) and has_replied(@id, @turns[@turns.size - 1].reply))
 

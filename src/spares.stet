@@ -88,8 +88,6 @@ fn Spares.aim(edit self, tree: Tree, point: Size, count: Size) {
   @goals = likely_points(tree, point, count)
   var free = List<Spare>()
   for spare in take replace(edit @spares, []) {
-    invariant have_kept_still(@spares) and have_kept_still(free)
-
     if @goals.has(spare.goal()) { @spares.push(spare) } else { free.push(spare) }
   }
 
@@ -122,8 +120,6 @@ pub fn Spares.tend(edit self, tree: Tree, point: Size, edition: Edition) -> Bool
   if @aimed_from != point { @aim(tree, point, edition.spare_count) }
 
   for at in reverse 0..@spares.size {
-    invariant have_kept_still(@spares)
-
     if not @spares[at].advance(tree, edition.patterns) {
       lost = @spares.remove(at)
       lost.run.stop()

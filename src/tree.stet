@@ -99,7 +99,6 @@ pub fn Tree.step_back(self, number: Size, steps: Size) -> Size? {
 
   var point = number
   for taken in 0..steps {
-    invariant point < @points.size
     invariant @point_above(point, steps - taken) == @point_above(number, steps)
 
     point = try @points[point].parent

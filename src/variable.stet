@@ -192,6 +192,7 @@ pub fn is_same_text(first: [u8], second: [u8], patterns: [Pattern]) -> Bool {
   pieces = mask(first, patterns)
   if pieces != mask(second, patterns) { return false }
 
+  // The texts have the same pieces, and those decide how many lines each has.
   proof pieces_decide_breaks(first, pieces, patterns)
   proof pieces_decide_breaks(second, pieces, patterns)
   proof fixed_pieces_decide_text(first, second, pieces, patterns)

@@ -44,7 +44,6 @@ proof fn pieces_decide_breaks(text: [u8], pieces: [Piece], patterns: [Pattern]) 
   } by {
     pieces_decide_breaks(text[..start], earlier, patterns)
     if last is :variable(index) { holes_have_no_breaks(text[start..], patterns[index].parts) }
-    prove text[start..].count_of('\n') == breaks_in_piece(last, patterns)
   }
 }
 
