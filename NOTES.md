@@ -17,7 +17,7 @@
 - Points are numbered from 0 in the order of recording, and a branch is named by its last point.
 - An answer that gets a matching reply leads to the existing point. A different reply, or a different opening, makes a new one.
 - A branch counts as retaken if one that holds was given the same answers, or as many of them (at least one) as the lesson now takes before it exits with 0. A branch that ends in a crash or a limit only retakes one with the same answers and ending.
-- An edit, even to takeback.json, takes effect at the next `:back`, `:go`, `:retake` or `:check`. Until then the live copy keeps its files. An edit outside the lesson's folder doesn't retire the spares.
+- An edit, even to takeback.json, takes effect at the next `:back`, `:go`, `:retake` or `:check`. Until then the live copy keeps its files. An edit outside the lesson's folder doesn't retire the spares. One inside it does, even if it has been undone, as long as it leaves a new change time on a file or a folder.
 - Spares are parked at the point before the current one, then at the nearest forks above it, and then at the other points above it. One that prints or ends while it's parked is dropped.
 - What the player prints while it's waiting is shown at once and recorded as the start of its next reply, with a warning that the turn may not replay.
 - An answer is UTF-8, of at most 4,095 bytes (a terminal's limit), with no control character but tab.
@@ -27,5 +27,5 @@
 - A confined player's change to a file outside its copy fails with "Permission denied". It may still write to /dev/null, /dev/zero, terminals and sound devices.
 - A copy has all of the lesson but .takeback/. A link into the lesson leads into the copy, a link out of it leads where it did, and a link to nothing keeps its text. A lesson with a pipe, a socket or a device in it is refused, and so is one that contains `TMPDIR`.
 - A lesson has one `play` session at a time, but `check` and `tree` can run beside it.
-- A turn is on the disk before the next line is read. A turn or a `:retake` that's interrupted isn't saved. A damaged journal is refused and left as it is, apart from a torn last line, which is dropped.
+- A turn is on the disk before the next line is read. A turn or a `:retake` that's interrupted isn't saved. A damaged journal, such as one that goes on from a point where the player had ended, is refused and left as it is, apart from a torn last line, which is dropped.
 - SIGKILL ends the players too, but leaves their copies in `TMPDIR`.

@@ -70,10 +70,36 @@ A lesson is a folder with a takeback.json in it. Its attempts are saved beside t
 
 ## What's proved, and what's only tested
 
-Proved:
-- After `:back` or `:go` succeeds, the copy that has control has given every turn on the way to that point, and each passed the comparison with the recorded one. Otherwise you keep your point and your copy. Which point `:back` picks, and that a replay ever succeeds, are only tested.
-- That comparison requires the same answer and the same ending, and accepts an identical turn. With no patterns declared, it accepts nothing else. What the patterns match is only tested, against a slow model.
-- Nothing in a session removes or changes a point of its tree. Saving the tree is only tested, including with a failing disk and power cuts.
-- A check covers every branch, and finds that one holds only if its replay did. That it uses a fresh copy, and the wording of its report, are only tested.
+The proofs cover calls that return, so they don't rule out a hang or a panic. They assume that the C in src/kernel.c and src/warden.c behaves.
 
-Tested with real players, by the scripts in test/: where a reply ends, that branches' files stay apart, that spares are used and are dropped after an edit, and that no process or copy is left behind. Generated sessions are also compared with a model. The proofs assume that the C in src/kernel.c and src/warden.c behaves.
+**Going back**
+- Proved: `:back` tries for the point that many answers above yours, and `:go` for the point that you named. If that succeeds, the copy that has control has given every turn on the way there, and each passed the comparison with the recorded one. Otherwise you keep your point and your copy.
+- Proved: a point that exists is only refused if the lesson can't be read or run, a signal comes, or a fresh copy that was given the recorded answers gives a reply that fails the comparison. The point that's reported is the first at which it did.
+- Only tested: reading a typed line as a command, and what's printed.
+
+**The comparison**
+- Proved: it requires the same answer, the same ending, and texts that differ only in what fills the holes of your patterns, as you wrote them. It never hides a line that was added or lost, or a change to a reply in which no pattern occurs. It accepts an identical turn.
+- Only tested: that it does accept texts that differ only in their holes, and which match wins where several overlap, both against a slow model. So are reading takeback.json, and putting `<copy>` for a copy's folder.
+
+**Checking**
+- Proved: a check covers every branch. It finds that one holds only if a copy that it started told all of it again. A divergence that it finds is on that branch, and is the first that such a copy met there.
+- Proved: `check` exits with 0 only if every branch holds or was retaken, by the rule in NOTES.md, and with 1 only if one does neither. It never passes if every branch diverges.
+- Only tested: the wording of the report, and that `check` exits with 2 only when it can't do its job.
+
+**Spares**
+- Proved: you never get a spare that was seen to print or end unasked, and it's looked at once more when you ask for it. Nor do you get one once the lesson's files have been found to differ since the spares were last cleared.
+- Only tested: that an edit is found, which goes by the files' change times, where spares are parked, and that they're used at all.
+
+**The tree**
+- Proved: nothing in a session removes or changes a point, and each reply is recorded below the point where its answer was given. The journal is synced, with a line for each new point, before the next line is read. Opening it cuts off no whole line, and nothing at all if it's damaged.
+- Only tested: that what's saved reads back the same, including with a failing disk and power cuts.
+
+**Files**
+- Proved: the launcher doesn't start a player that it was told to confine unless the kernel has taken both of its restrictions.
+- Only tested, with real players: that it's told to, that the restrictions keep branches and the lesson apart, and that a copy has the lesson's files. The kernel and src/warden.c enforce them at run time.
+
+**Where a reply ends**
+- Proved: only once a thread of the player has been judged to be listening, the player has ended, or the reply has passed a limit.
+- Only tested, with real players: judging a thread from /proc, and the wait for silence.
+
+The scripts in test/ also check that no process or copy is left behind. Generated sessions are compared with a model, and run with copies that fail at any time.
