@@ -87,7 +87,7 @@ The proofs cover calls that return, so they don't rule out a hang or a panic. Th
 - Only tested: the wording of the report, and that `check` exits with 2 only when it can't do its job.
 
 **Spares**
-- Proved: you never get a spare that was seen to print or end unasked, and it's looked at once more when you ask for it. Nor do you get one once the lesson's files have been found to differ since the spares were last cleared.
+- Proved: you never get a spare that was seen to print or end unasked, and it's looked at once more when you ask for it. `:back` and `:go` look for an edit first, and you never get a spare from before one that was found.
 - Only tested: that an edit is found, which goes by the files' change times, where spares are parked, and that they're used at all.
 
 **The tree**

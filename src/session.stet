@@ -124,6 +124,10 @@ pub fn Session.go(edit self, point: Size) -> Divergence? {
 }
 
 fn Session.hand_over(edit self, take run: Run, point: Size) -> Divergence? {
+  claim if succeeds and result is none {
+    @live.id == old run.id and @live.has_ever_moved_on == old run.has_ever_moved_on
+  }
+
   divergence = replay(edit run, @tree, point, @edition.patterns) catch e {
     run.stop()
     fail e
