@@ -51,6 +51,34 @@ def test_a_link_into_the_lesson_leads_into_the_copy():
     same(open(f"{folder}/notes").read(), "")
 
 
+def test_a_link_follows_another_that_the_player_has_moved():
+    folder = lesson("cat today; read line; ln -sfn second level; cat today")
+    for level in ["first", "second"]:
+        os.mkdir(f"{folder}/{level}")
+        write(folder, f"{level}/text", f"The {level} level\n")
+    os.symlink("first", f"{folder}/level")
+    os.symlink("level/text", f"{folder}/today")
+    has(play(folder, "next"), "The first level\nnext\nThe second level\n")
+
+
+def test_a_link_to_a_file_that_the_player_will_make_leads_into_the_copy():
+    for confine in [True, False]:
+        source = 'while printf "$(cat link 2>&-)> "; read line; do printf $line >> link; done'
+        folder = lesson(source, confine=confine)
+        os.symlink(f"{folder}/notes", f"{folder}/link")
+        has(play(folder, "a", ":back", "b"), "the opening\n> b\nb> ")
+        assert not os.path.exists(f"{folder}/notes")
+
+
+def test_a_link_to_standard_error_leads_to_the_players_terminal():
+    folder = lesson('echo Logged > log; printf "> "; read line')
+    os.symlink("/dev/stderr", f"{folder}/log")
+    sitting = Sitting(folder)
+    sitting.read_until("> ")
+    sitting.quit()
+    same(run("tree", folder), "0 (start) → Logged >\n")
+
+
 def test_a_player_cannot_change_files_outside_its_copy():
     folder, outside = lesson(""), lesson("precious")
     os.symlink(outside, f"{folder}/shared")
