@@ -40,6 +40,54 @@ test "other links lead where they did" {
   expect relocate("/cafe2/menu", "/cafe", "/copy") == "/cafe2/menu"
 }
 
+// The pieces that a link's text is made of. "door" is outside the lesson, and leads into it.
+table Stride | text: Str {
+  up         | ".."
+  still      | "."
+  around     | "../cafe"
+  door       | "../door"
+  words      | "../words"
+  saves      | "saves"
+  current    | "current"
+  shared     | "shared"
+  later      | "later"
+}
+
+type Strides = List<Stride> where 1 <= it.size <= 4
+
+// What a player might do to the files that a link passes through.
+fn rearrange(folder: Path) {
+  io.make_folders("{folder}/later")
+  io.remove("{folder}/current")
+  expect FileControl.any_link_in("later", io.Folder.open_to_edit(folder).handle, "current") is :done
+}
+
+// Where the link ends up, with the folder's own path left out.
+fn end_of_link(folder: Path) -> Text? {
+  end = io.real_path("{folder}/link") catch io.Error { reason: :missing, .. } { return none }
+  end.replace(io.real_path(folder), "<folder>")
+}
+
+test "a link that works in the lesson works alike in the copy, whatever the player moves" (
+  strides: Strides,
+  is_absolute: Bool,
+) {
+  make_link("saves", "current")
+  make_link("../words", "shared")
+  expect FileControl.any_link_in("cafe/current", io.Folder.open_to_edit(".").handle, "door")
+    is :done
+  text = strides.map(stride => stride.text).join("/")
+  make_link(if is_absolute { "{io.real_path("cafe")}/{text}" } else { text }, "link")
+
+  copy_lesson("cafe", "far/away/copy")
+  if each(false, true) {
+    rearrange("cafe")
+    rearrange("far/away/copy")
+  }
+
+  if end_of_link("cafe") is some(end) { expect end_of_link("far/away/copy") == end }
+}
+
 test "the stamp changes with the lesson, and not with its saved attempts" {
   before = Stamp.of("cafe")
   _ = tasks.sleep(1s)
