@@ -4,6 +4,7 @@ import io
 import system
 import unix
 import ./journal
+import ./links
 import ./trouble { Trouble }
 
 // Two stamps differ if anything in the lesson changed between them. This uses the time of the last
@@ -30,28 +31,6 @@ pub fn Stamp.of(lesson: Path) -> Stamp {
   Stamp { folder, entries }
 }
 
-// Returns where a link that ends up at `target` should lead in the copy. All three are absolute.
-fn relocate(target: Str, lesson: Str, destination: Str) -> Text {
-  if target == lesson { return destination }
-  if target.strip_prefix("{lesson}/") is some(below) { "{destination}/{below}" } else { target }
-}
-
-// A link into the lesson leads into the copy, however it's spelled, and a link out of the lesson
-// leads where it did. A link to nothing, or in a loop, keeps its text.
-fn copy_link(link: Path, lesson: Path, destination: Path, at: Path) {
-  target = {
-    real = io.real_path(link.any_links())
-    system.raw_name_bytes(relocate(real, io.real_path(lesson), io.real_path(destination)))
-  } catch io.Error { reason: :missing | :not_folder | :invalid, .. } {
-    file_details.link_target(link)
-  }
-
-  file_details.with_parent(at, (folder, name) => {
-    made = FileControl.any_link_in(target, folder.handle, system.raw_name_bytes(name))
-    if made is :failed(reason) { fail reason }
-  })
-}
-
 // Makes the folder `destination`, which shares no file with the lesson.
 pub fn copy_lesson(lesson: Path, destination: Path) {
   io.make_folders(destination, durable: false)
@@ -60,7 +39,7 @@ pub fn copy_lesson(lesson: Path, destination: Path) {
     match entry.stat.kind {
       :folder => io.make_folders(to, durable: false)
       :file => file_details.copy_new(entry.path, to, durable: false)
-      :link => copy_link(entry.path, lesson, destination, to)
+      :link => links.copy_link(entry.name, lesson, destination, to)
       :pipe | :socket | :char_device | :block_device | :unknown => {
         fail Trouble { message: "can't copy {entry.path}, which isn't a file, a folder or a link" }
       }

@@ -34,10 +34,11 @@ test "a link into the lesson leads into the copy" {
 test "other links lead where they did" {
   make_link("../words", "shared")
   make_link("later", "dangling")
+  make_link("/here/cafe2/menu", "namesake")
   copy_lesson("cafe", "far/away/copy")
   expect io.read_text("far/away/copy/shared/french") == "words/french"
   expect file_details.link_target("far/away/copy/dangling") == "later".bytes
-  expect relocate("/cafe2/menu", "/cafe", "/copy") == "/cafe2/menu"
+  expect file_details.link_target("far/away/copy/namesake") == "/here/cafe2/menu".bytes
 }
 
 // The pieces that a link's text is made of. "door" is outside the lesson, and leads into it.
