@@ -119,6 +119,11 @@ def test_a_copy_keeps_modes_and_times():
     has(play(folder), "1234\n")
 
 
+def test_a_copy_with_a_read_only_folder_is_removed():
+    folder = lesson('mkdir ~/cache; touch ~/cache/file; chmod a-w ~/cache; printf "> "; read a; read b')
+    same(play(folder, "a", ":back"), "> a\n:back\n[takeback] you're at point 0, the opening\n> \n")
+
+
 def test_odd_names_and_broken_links_are_copied():
     folder = lesson("ls -1b odd; readlink odd/loop odd/null odd/through")
     os.mkdir(f"{folder}/odd")

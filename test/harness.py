@@ -1,4 +1,5 @@
 """Helpers for the scripts in this folder, which run the built program on real players."""
+import ctypes
 import json
 import os
 import pty
@@ -13,6 +14,12 @@ PYTHON = os.path.realpath(sys.executable)
 SCRATCH = os.path.realpath(tempfile.mkdtemp(prefix="scratch-", dir="."))
 ENV = {**os.environ, "TMPDIR": SCRATCH}
 GREETING = "[takeback] :help lists the commands\n"
+
+# Root may ignore a file's mode, and a designer may not. So what these scripts start goes without
+# CAP_DAC_OVERRIDE, CAP_DAC_READ_SEARCH and CAP_FOWNER. For other users, this changes nothing.
+PR_CAPBSET_DROP = 24
+for capability in [1, 2, 3]:
+    ctypes.CDLL(None).prctl(PR_CAPBSET_DROP, ctypes.c_ulong(capability), 0, 0, 0)
 
 
 def write(folder, name, text):
