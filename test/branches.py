@@ -1,5 +1,6 @@
 #!/usr/bin/env python3
 """Going back and branching, with real players."""
+import glob
 import shutil
 
 from harness import *
@@ -122,6 +123,32 @@ def test_a_copy_keeps_modes_and_times():
 def test_a_copy_with_a_read_only_folder_is_removed():
     folder = lesson('mkdir ~/cache; touch ~/cache/file; chmod a-w ~/cache; printf "> "; read a; read b')
     same(play(folder, "a", ":back"), "> a\n:back\n[takeback] you're at point 0, the opening\n> \n")
+
+
+def test_no_mode_keeps_a_copy_from_being_removed_however_it_ends():
+    # There's a folder of each mode inside one of each mode, and a link to one that isn't the player's.
+    outside = lesson("")
+    os.chmod(outside, 0o500)
+    source = f"""
+    for outer in 0 1 2 3 4 5 6 7; do
+      for inner in 0 1 2 3 4 5 6 7; do mkdir -p $outer/$inner/last; chmod ${{inner}}00 $outer/$inner; done
+      ln -s {outside} $outer/link; chmod ${{outer}}00 $outer
+    done
+    chmod 0 . ~ "$TMPDIR"; printf "> "; read a; printf "> "; read b
+    """
+    folder = lesson(source, spares=0)
+    for stop in [Sitting.quit, lambda sitting: sitting.process.terminate()]:
+        sitting = Sitting(folder)
+        sitting.read_until("> ")
+        sitting.type("a", until="> ")
+        sitting.type(":back", until="> ")
+        same(len(glob.glob(f"{SCRATCH}/*/*")), 1)
+        stop(sitting)
+        sitting.process.wait(30)
+        same(os.listdir(SCRATCH), [])
+    same(run("check", folder), 'branch 1 ("a") holds\n1 holding, 0 diverging, 0 retaken\n')
+    same(os.stat(outside).st_mode & 0o777, 0o500)
+    os.chmod(outside, 0o700)
 
 
 def test_odd_names_and_broken_links_are_copied():
