@@ -31,11 +31,15 @@ pub fn Stamp.of(lesson: Path) -> Stamp {
   Stamp { folder, entries }
 }
 
+fn place_in(folder: Path, name: Str) -> Path {
+  folder.inside(name) else panic("a listed name stays inside its folder")
+}
+
 // Makes the folder `destination`, which shares no file with the lesson.
 pub fn copy_lesson(lesson: Path, destination: Path) {
   io.make_folders(destination, durable: false)
   for entry in list(lesson) {
-    to = destination.inside(entry.name) else panic("a listed name stays inside its folder")
+    to = place_in(destination, entry.name)
     match entry.stat.kind {
       :folder => io.make_folders(to, durable: false)
       :file => file_details.copy_new(entry.path, to, durable: false)
@@ -44,5 +48,17 @@ pub fn copy_lesson(lesson: Path, destination: Path) {
         fail Trouble { message: "can't copy {entry.path}, which isn't a file, a folder or a link" }
       }
     }
+  }
+}
+
+// Removes a folder of copies, even if their folders have been made read-only or unreadable.
+pub fn remove_copies(folder: Path) {
+  io.remove_tree(folder, durable: false) catch io.Error { reason: :denied, .. } {
+    _ = io.walk(folder, enter: below => {
+      file_details.chmod(place_in(folder, below), 0o700)
+      true
+    })
+
+    io.remove_tree(folder, durable: false)
   }
 }

@@ -36,17 +36,20 @@ pub fn with_stage<T: Owned, E>(
     // A player knows its folder by its real path, and may print it.
     var stage = Stage { lesson, scratch: system.any_path(io.real_path(folder)), settings }
     outcome = work(edit stage) catch e {
-      stage.stop_all()
+      stage.clear()
       fail e
     }
 
-    stage.stop_all()
+    stage.clear()
     outcome
   })
 }
 
-fn Stage.stop_all(self) {
+fn Stage.clear(self) {
   for _, running in @running { running.stop() }
+
+  // `with_temp_folder` reports whatever is still left.
+  as_cleanup(() => lesson_files.remove_copies(@scratch)) catch _ {}
 }
 
 fn this_processor() -> Processor? {
@@ -136,7 +139,7 @@ pub Stage is Players {
     _ = @running.swap_remove(id)
 
     // What can't be removed now is tried again with the whole scratch folder, and reported then.
-    io.remove_tree(@folder_of(id), durable: false) catch _ {}
+    lesson_files.remove_copies(@folder_of(id)) catch _ {}
     :stopped
   }
 }
