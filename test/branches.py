@@ -120,6 +120,21 @@ def test_a_copy_keeps_modes_and_times():
     has(play(folder), "1234\n")
 
 
+def test_a_copy_keeps_the_modes_and_times_of_folders():
+    folder = lesson("stat -c '%a %Y' keys")
+    os.mkdir(f"{folder}/keys", 0o700)
+    os.utime(f"{folder}/keys", (1234, 1234))
+    has(play(folder), "700 1234\n")
+
+
+def test_two_names_for_one_file_stay_one_file():
+    folder = lesson("echo new > one; cat other")
+    write(folder, "one", "old\n")
+    os.link(f"{folder}/one", f"{folder}/other")
+    has(play(folder), "new\n")
+    same(open(f"{folder}/other").read(), "old\n")
+
+
 def test_a_copy_with_a_read_only_folder_is_removed():
     folder = lesson('mkdir ~/cache; touch ~/cache/file; chmod a-w ~/cache; printf "> "; read a; read b')
     same(play(folder, "a", ":back"), "> a\n:back\n[takeback] you're at point 0, the opening\n> \n")
