@@ -1,6 +1,7 @@
 #!/usr/bin/env python3
 """Going back and branching, with real players."""
 import glob
+import random
 import shutil
 
 from harness import *
@@ -133,6 +134,37 @@ def test_two_names_for_one_file_stay_one_file():
     os.link(f"{folder}/one", f"{folder}/other")
     has(play(folder), "new\n")
     same(open(f"{folder}/other").read(), "old\n")
+
+
+def test_a_copy_is_listed_just_as_its_lesson_is():
+    listing = """
+    find . -name .takeback -prune -o -printf '%p %y %m %T@ %l' '(' -type f -printf ' %s %n' -o -true ')' -printf '\\n' | sort
+    """
+    for seed in range(10):
+        draw, folder = random.Random(seed), lesson(listing)
+        os.mkdir(f"{folder}/.takeback")
+        folders, files, links = [folder], [f"{folder}/player"], []
+        for number in range(30):
+            path = f"{draw.choice(folders)}/{number}"
+            kind, make = draw.choice([
+                (folders, os.mkdir),
+                (files, lambda path: write("/", path, "x" * number)),
+                (files, lambda path: os.link(draw.choice(files), path)),
+                (links, lambda path: os.symlink(os.path.relpath(draw.choice(files), os.path.dirname(path)), path)),
+            ])
+            make(path)
+            kind.append(path)
+        for path in folders[1:]:
+            os.chmod(path, draw.choice([0o500, 0o700, 0o777, 0o1777, 0o2750]))
+        for path in files:
+            os.chmod(path, draw.choice([0o400, 0o600, 0o666, 0o755]))
+        for path in folders + files + links:
+            os.utime(path, ns=(0, draw.randrange(10**18)), follow_symlinks=False)
+
+        expected = subprocess.check_output(["sh", "player"], cwd=folder, text=True)
+        same(play(folder).split("[takeback]")[0], expected)
+        for path in folders:
+            os.chmod(path, 0o700)
 
 
 def test_a_copy_with_a_read_only_folder_is_removed():
