@@ -25,7 +25,7 @@
 - Where patterns overlap, the leftmost match wins, and then the first declared. A hole matches at least one byte.
 - Every copy gets a terminal of 80 by 24 with `TERM=xterm`, and an empty home. While it's confined, it can't gain privileges, a 32-bit program in it is killed, and system calls that are newer than Linux 6.17 fail as unknown.
 - A confined player's change to a file outside its copy fails with "Permission denied". It may still write to /dev/null, /dev/zero, terminals and sound devices.
-- A copy has all of the lesson but .takeback/. A link into the lesson leads into the copy, and a link out of it leads where it did, even if there's nothing there yet. One that neither enters nor leaves the lesson keeps its text. A lesson with a pipe, a socket or a device in it is refused, and so is one that contains `TMPDIR`.
+- A copy has all of the lesson but .takeback/, with the same permissions, times of modification and hard links. A link into the lesson leads into the copy, and a link out of it leads where it did, even if there's nothing there yet. One that neither enters nor leaves the lesson keeps its text. A lesson with a pipe, a socket or a device in it is refused, and so is one that contains `TMPDIR`.
 - A lesson has one `play` session at a time, but `check` and `tree` can run beside it.
 - A turn is on the disk before the next line is read. A turn or a `:retake` that's interrupted isn't saved. A damaged journal, such as one that goes on from a point where the player had ended, is refused and left as it is, apart from a torn last line, which is dropped.
 - SIGKILL ends the players too, but leaves their copies in `TMPDIR`.

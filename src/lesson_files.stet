@@ -35,20 +35,47 @@ fn place_in(folder: Path, name: Str) -> Path {
   folder.inside(name) else panic("a listed name stays inside its folder")
 }
 
+// Gives the entry with this name in `copied` the mode and times of its original.
+fn copy_metadata(original: Path, copied: io.Folder, name: Str) {
+  is_top = name.is_empty()
+  found = file_details.metadata(original, follow: is_top) else fail io.error(original, :missing)
+  mode: Int? = match found.kind {
+    :link => none
+    :folder => found.mode
+    else => found.mode & 0o777  // A set-ID program's copy would run as its new owner.
+  }
+
+  file_details.set_metadata(copied, name, mode, found.modified, found.accessed)
+}
+
 // Makes the folder `destination`, which shares no file with the lesson.
 pub fn copy_lesson(lesson: Path, destination: Path) {
   io.make_folders(destination, durable: false)
-  for entry in list(lesson) {
+  entries = list(lesson)
+  var first_names = Map<(Int, Int), Text>()  // by the file's device and inode
+  for entry in entries {
     to = place_in(destination, entry.name)
+    identity = (entry.stat.device, entry.stat.inode)
     match entry.stat.kind {
       :folder => io.make_folders(to, durable: false)
-      :file => file_details.copy_new(entry.path, to, durable: false)
+      :file => if first_names.get(identity) is some(first) {
+        file_details.make_hard_link(place_in(destination, first), to)
+      } else {
+        file_details.copy_new(entry.path, to, durable: false)
+        first_names[identity] = entry.name
+      }
       :link => links.copy_link(entry.name, lesson, destination, to)
       :pipe | :socket | :char_device | :block_device | :unknown => {
         fail Trouble { message: "can't copy {entry.path}, which isn't a file, a folder or a link" }
       }
     }
   }
+
+  // A folder comes after what's in it, since filling it changes its time, and its mode may forbid
+  // that.
+  copied = io.Folder.open_to_edit(destination)
+  for entry in reverse entries { copy_metadata(entry.path, copied, entry.name) }
+  copy_metadata(lesson, copied, "")
 }
 
 // Removes a folder of copies, even if their folders have been made read-only or unreadable.
