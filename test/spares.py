@@ -60,6 +60,18 @@ def test_an_edit_that_was_undone_retires_the_spares_that_saw_it():
     sitting.quit()
 
 
+def test_an_edit_to_a_linked_file_retires_the_spares():
+    folder = lesson('word=$(cat words); while printf "$word> "; read line; do :; done')
+    os.symlink(f"{lesson('old')}/player", f"{folder}/words")
+    sitting = Sitting(folder)
+    sitting.read_until("> ")
+    sitting.type("a", until="> ")
+    park(sitting, [0])
+    write(folder, "words", "new")
+    has(sitting.type(":back", until="\nold> "), "the lesson diverges at point 0")
+    sitting.quit()
+
+
 def test_spares_can_be_turned_off():
     _, sitting = begin(spares=0)
     time.sleep(0.3)
