@@ -108,3 +108,31 @@ test "the stamp changes if a file is added and then removed again" {
   io.remove(draft)
   expect Stamp.of("cafe") != before
 }
+
+// What each of the lesson's names reads as, if it can be read.
+fn readings() -> List<Text?> {
+  list("cafe").map(entry => io.read_text(entry.path.any_links()) catch _ { none })
+}
+
+test "the stamp changes whenever one of the lesson's names reads differently" {
+  outside = io.Folder.open_to_edit("words")
+  expect FileControl.any_link_in("french", outside.handle, "chosen") is :done
+  io.save("words/german", "Wort")
+  make_link(each("menu", "link", "../words/french", "../words/chosen", "../words/later"), "link")
+  (stamp, before) = (Stamp.of("cafe"), readings())
+
+  _ = tasks.sleep(1s)
+  match each(0..6) {
+    0 => io.append_lines("cafe/menu", "cake\n")
+    1 => io.append_lines("words/french", "mot\n")
+    2 => io.save("words/french", "mot")
+    3 => io.remove("words/french")
+    4 => io.save("words/later", "mot")
+    else => {
+      io.remove("words/chosen")
+      expect FileControl.any_link_in("german", outside.handle, "chosen") is :done
+    }
+  }
+
+  expect (Stamp.of("cafe") == stamp) == (readings() == before)
+}
