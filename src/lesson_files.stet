@@ -7,10 +7,13 @@ import ./journal
 import ./links
 import ./trouble { Trouble }
 
-// Two stamps differ if anything in the lesson changed between them. This uses the time of the last
-// change to each inode, which unlike the time of modification can't be put back.
-// The folder's own time is the only trace of a file that was added to it and then removed.
-pub type Stamp { folder: system.FileTime?, entries: List<(Text, system.FileTime)> }
+// This uses the time of the last change to an inode, which unlike the time of modification can't be
+// put back.
+data Version { inode: Int, changed: system.FileTime }
+
+// Two stamps differ if anything in the lesson changed between them, or what one of its links leads
+// to did. The folder's own time is the only trace of a file that was added to it and then removed.
+pub type Stamp { folder: Version?, entries: List<(Text, Version?)>, link_ends: List<Version?> }
 
 pub Stamp is Equal
 
@@ -21,14 +24,22 @@ fn list(lesson: Path) -> List<io.WalkEntry> {
   entries
 }
 
+fn version_of(path: Path, follow: Bool) -> Version? {
+  found = try file_details.metadata(path, follow)
+  Version { inode: found.inode, changed: found.changed }
+}
+
 pub fn Stamp.of(lesson: Path) -> Stamp {
-  folder = file_details.metadata(lesson, follow: true)?.changed
-  entries = list(lesson).filter_map(entry => {
-    metadata = try file_details.metadata(entry.path, follow: false)
-    (entry.name, metadata.changed)
+  folder = version_of(lesson, follow: true)
+  listed = list(lesson)
+  entries = listed.map(entry => (entry.name, version_of(entry.path, follow: false)))
+  link_ends = listed.filter(entry => entry.stat.kind is :link).map(link => {
+    version_of(link.path.any_links(), follow: true) catch e {
+      if links.is_dead_end(e) { none } else { fail e }
+    }
   })
 
-  Stamp { folder, entries }
+  Stamp { folder, entries, link_ends }
 }
 
 fn place_in(folder: Path, name: Str) -> Path {

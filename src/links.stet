@@ -24,7 +24,8 @@ fn text_of(link: [Text]) -> Text {
   system.decode_file_name(file_details.link_target(path_of(link)))
 }
 
-fn is_dead_end(error: io.Error) -> Bool {
+// Whether a path failed because there's nothing at its end that this user can reach.
+pub fn is_dead_end(error: io.Error) -> Bool {
   error.reason is :missing | :not_folder | :denied | :invalid
 }
 
