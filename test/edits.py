@@ -62,6 +62,14 @@ def test_a_retake_stops_where_the_lesson_now_ends():
     has(run("check", folder), "1 holding, 0 diverging, 1 retaken")
 
 
+def test_a_retake_still_counts_if_a_later_answer_fails_the_lesson():
+    folder = lesson(CAFE + "exit 1")
+    play(folder, "tea")
+    write(folder, "player", CAFE.replace("Milk", "Lemon") + "exit 1")
+    play(folder, ":retake 1", "yes")
+    has(run("check", folder), "diverges at point 1, and was retaken as branch 3")
+
+
 def test_a_mistake_in_the_settings_does_not_end_a_session():
     folder = lesson(CAFE)
     sitting = Sitting(folder)
