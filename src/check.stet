@@ -105,6 +105,14 @@ fn Branch.retakes(self, other: Branch) -> Bool {
   }
 }
 
+// Playing on from a retake never undoes it, however that ends.
+claim every older: Branch, retake: Branch, longer: Branch {
+  has_played_on = retake.ending is :asks
+    and longer.answers.starts_with(retake.answers)
+    and longer.answers.size > retake.answers.size
+  if retake.retakes(older) and has_played_on { longer.retakes(older) }
+}
+
 // Maps each branch that diverges to a branch that holds and has taken its place, if there is one.
 pub fn find_retakes(tree: Tree, findings: [Finding]) -> Map<Size, Size> {
   claim every older, newer in result { is_retaken_as(tree, findings, older, newer) }
