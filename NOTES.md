@@ -16,7 +16,7 @@
 ## Other rules
 - Points are numbered from 0 in the order of recording, and a branch is named by its last point.
 - An answer that gets a matching reply leads to the existing point. A different reply, or a different opening, makes a new one.
-- A branch counts as retaken if one that holds was given the same answers, or as many of them (at least one) as the lesson now takes before it exits with 0. A branch that ends in a crash or a limit only retakes one with the same answers and ending.
+- A branch counts as retaken if one that holds was given the same answers, or as many of them (at least one) as the lesson now takes before it exits with 0. A branch that ends with another code, a signal or a limit only retakes one that had the same answers and ending, or one whose answers it took before it asked for more.
 - An edit, even to takeback.json, takes effect at the next `:back`, `:go`, `:retake` or `:check`. Until then the live copy keeps its files. An edit to anything in the lesson's folder, or to a file that a link there leads to, retires the spares, even if it has been undone, as long as it leaves a new change time on a file or a folder. An edit to any other file doesn't, even in a linked folder.
 - Spares are parked at the point before the current one, then at the nearest forks above it, and then at the other points above it. One that prints or ends while it's parked is dropped.
 - What the player prints while it's waiting is shown at once and recorded as the start of its next reply, with a warning that the turn may not replay.

@@ -73,7 +73,8 @@ spec fn takes_place_of(tree: Tree, newer: Size, older: Size) -> Bool {
   (given, wanted) = (tree.answers_along(newer), tree.answers_along(older))
   ending = tree.points.get(newer)?.turn.reply.ending
   if ending is not some(:asks | :exited(0)) {
-    given == wanted and ending == tree.points.get(older)?.turn.reply.ending
+    wanted.is_prefix_of(given)
+      and (given.size > wanted.size or ending == tree.points.get(older)?.turn.reply.ending)
   } else {
     wanted.is_prefix_of(given)
       or (ending is some(:exited(0)) and given.size >= 1 and given.is_prefix_of(wanted))
@@ -94,14 +95,14 @@ pub spec fn is_all_well(tree: Tree, findings: [Finding]) -> Bool {
 }
 
 // Whether this branch was given the other's answers, or all that the lesson now takes of them. A
-// crash doesn't count, or meeting one would hide the branches that it broke.
+// new crash on the way doesn't count, or meeting one would hide the branches that it broke.
 fn Branch.retakes(self, other: Branch) -> Bool {
   match @ending {
     :asks => @answers.starts_with(other.answers)
     :exited(0) => @answers.starts_with(other.answers)
       or (not @answers.is_empty() and other.answers.starts_with(@answers))
-    :exited(_) | :killed(_) | :timed_out | :too_long =>
-      @ending == other.ending and @answers == other.answers
+    :exited(_) | :killed(_) | :timed_out | :too_long => @answers.starts_with(other.answers)
+      and (@answers.size > other.answers.size or @ending == other.ending)
   }
 }
 
