@@ -99,6 +99,12 @@ def test_each_way_of_ending_is_recorded():
         has(run("tree", folder), f"[{ending}]")
 
 
+def test_the_last_words_that_go_through_a_filter_are_heard():
+    slowly = 'while read line; do sleep 0.05; echo "$line"; done'
+    folder = lesson(f'exec > >({slowly}); read name; echo "Bye, $name."', ["bash"], quiet_ms=1000)
+    has(play(folder, "Ann"), "Bye, Ann.\n[takeback] point 1: the player finished")
+
+
 def test_a_player_that_cannot_start_is_not_recorded():
     folder = lesson("", ["no-such-player"])
     has(run("play", folder, code=2), "takeback: can't start no-such-player: no such file or folder")
