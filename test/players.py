@@ -105,6 +105,23 @@ def test_the_last_words_that_go_through_a_filter_are_heard():
     has(play(folder, "Ann"), "Bye, Ann.\n[takeback] point 1: the player finished")
 
 
+def test_whatever_a_player_leaves_behind_may_finish_but_not_stay():
+    late = "sh -c 'sleep 0.1; echo Late'"
+    for leftover, last_words in [
+        (f"{late} &", "Late\n"),
+        (f"setsid {late} &", "Late\n"),
+        (f"({late} &) &", "Late\n"),
+        (f"set -m; {late} & set +m", "Late\n"),
+        ("sleep 99 &", ""),
+        ("setsid sleep 99 &", ""),
+        ("cat < /dev/tty &", ""),
+    ]:
+        for ending, words in [("exit 3", "exited with code 3"), ("kill -9 $$", "was killed by signal 9")]:
+            output = play(lesson(f"{leftover}\n{ending}", quiet_ms=1000))
+            same(output, f"{last_words}[takeback] point 0: the player {words}\ntakeback> \n")
+            same(processes(), [])
+
+
 def test_a_player_that_cannot_start_is_not_recorded():
     folder = lesson("", ["no-such-player"])
     has(run("play", folder, code=2), "takeback: can't start no-such-player: no such file or folder")
