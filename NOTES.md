@@ -20,6 +20,7 @@
 - An edit, even to takeback.json, takes effect at the next `:back`, `:go`, `:retake` or `:check`. Until then the live copy keeps its files. An edit to anything in the lesson's folder, or to a file that a link there leads to, retires the spares, even if it has been undone, as long as it leaves a new change time on a file or a folder. An edit to any other file doesn't, even in a linked folder.
 - Spares are parked at the point before the current one, then at the nearest forks above it, and then at the other points above it. One that prints or ends while it's parked is dropped.
 - What the player prints while it's waiting is shown at once and recorded as the start of its next reply, with a warning that the turn may not replay.
+- The processes that a player leaves behind when it exits have `quiet_ms` to finish, and are then killed. What they print is part of its last reply. So that they last that long, a player starts with SIGHUP ignored, as under nohup.
 - An answer is UTF-8, of at most 4,095 bytes (a terminal's limit), with no control character but tab.
 - The path of a copy's own folder is recorded as `<copy>`, so it needn't be declared variable.
 - Where patterns overlap, the leftmost match wins, and then the first declared. A hole matches at least one byte.

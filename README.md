@@ -57,7 +57,7 @@ A lesson is a folder with a takeback.json in it. Its attempts are saved beside t
 | `player` | | The program and its arguments. It starts in a copy of the folder, so name the lesson's files by relative paths |
 | `variable` | `[]` | Patterns for the text that may differ between runs |
 | `spares` | 3 | How many spare copies to park. Use 0 if copies would compete for something, such as a network port |
-| `quiet_ms` | 300 | The silence that ends a reply, if it's unclear whether the player is waiting |
+| `quiet_ms` | 300 | The silence that ends a reply, if it's unclear whether the player is waiting. Processes that outlive the player get this long to finish |
 | `timeout_seconds` | 30 | The longest that a reply may take, before the player is stopped |
 | `max_reply_bytes` | 1048576 | The most that a reply may hold, before the player is stopped |
 | `confine` | `true` | Whether the kernel keeps the player from changing files outside its copy |

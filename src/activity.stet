@@ -114,8 +114,11 @@ fn children_of(pid: Int, id: Int) -> List<Int> {
 }
 
 fn observe_family(leader: Int, processor: Processor?) -> List<Thread>? {
+  status = read_status(leader, leader)
+  if status_field(status, "State") == "Z" and status_field(status, "Threads") == "1" { return none }
+
   // The leader's parent only tracks it, and adopts any of its descendants that are orphaned.
-  tracker = try (try status_field(read_status(leader, leader), "PPid")).to_int()
+  tracker = try (try status_field(status, "PPid")).to_int()
   var threads = List<Thread>(), processes = children_of(tracker, tracker)
   while processes.pop() is some(pid) {
     for id in io.list_names("/proc/{pid}/task").filter_map(name => name.to_int()) {
@@ -128,7 +131,8 @@ fn observe_family(leader: Int, processor: Processor?) -> List<Thread>? {
 }
 
 // Returns the threads of a child that was started as a tree, and of all its descendants. Returns
-// none if they couldn't all be read, as happens when one of them exits meanwhile.
+// none if the child has exited, or if they couldn't all be read, as when one of them exits
+// meanwhile.
 pub fn observe(leader: Int, processor: Processor?) -> List<Thread>? {
   observe_family(leader, processor) catch _ { none }
 }

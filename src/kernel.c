@@ -2,6 +2,7 @@
 #include "stet.h"
 #include <errno.h>
 #include <fcntl.h>
+#include <signal.h>
 #include <string.h>
 #include <sys/prctl.h>
 #include <sys/stat.h>
@@ -52,3 +53,5 @@ static StetOutcome kernel_forbid_writes_except(TextList paths, StetOutcome (*ok)
   close(ruleset);
   return error ? stet_fail("%s", strerror(error)) : ok();
 }
+
+static void kernel_ignore_hangups(void) { signal(SIGHUP, SIG_IGN); }

@@ -8,4 +8,7 @@ pub port Kernel {
   // From now on, this thread and any program that it turns into or starts can create, write, rename
   // and remove files only at or below these paths. Those that don't exist are left out.
   forbid_writes_except(paths: [Text]) fails glue.LibraryError
+
+  // From now on, this program and any that it turns into or starts begin with SIGHUP ignored.
+  ignore_hangups()
 }

@@ -51,6 +51,8 @@ fn become_player(folder: Path, is_confined: Bool, program: Str, arguments: [Text
     confine(folder) catch e { return cannot_confine(e.message) }
   }
 
+  // The player leads its session, so its exit would otherwise kill a filter that's still printing.
+  Kernel.ignore_hangups()
   "can't start {program}: {exec.replace(exec.any_program(program, arguments))}"
 }
 

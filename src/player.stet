@@ -30,7 +30,7 @@ pub type Player {
 }
 
 // Every copy gets the same kind of terminal, so that a story doesn't depend on the designer's.
-fn start_options(folder: Path) -> exec.Start {
+fn start_options(folder: Path, settings: Settings) -> exec.Start {
   var modes = exec.TerminalModes {}
   modes.set([:onlcr], false)  // Lines end in a plain LF.
 
@@ -41,7 +41,7 @@ fn start_options(folder: Path) -> exec.Start {
     rows: 24,
     columns: 80,
     terminal_modes: modes,
-    group: :tree(0s),
+    group: :tree(settings.quiet),  // What it leaves behind has this long to finish printing.
     folder: "{folder}/lesson",
     settings: [
       exec.EnvVar { name: "TERM", value: "xterm" },
@@ -64,7 +64,7 @@ fn start_warden(folder: Path) -> Warden {
 // `folder` is absolute, and has the folders lesson, home and tmp in it.
 pub fn Player.start(folder: Path, settings: Settings, processor: Processor?) -> Player {
   warden: Warden? = if settings.is_confined { start_warden(folder) } else { none }
-  child = match exec.start(launcher.command(folder, settings), start_options(folder)) {
+  child = match exec.start(launcher.command(folder, settings), start_options(folder, settings)) {
     :started(started) => started
     :not_runnable => fail Trouble { message: "the player's command can't be run" }
     :failed(:canceled) => fail Interrupted {}
@@ -130,6 +130,7 @@ fn Player.is_asking(edit self) -> Bool {
 fn Player.exit_status(self) -> Ending {
   if launcher.read_failure(@folder) is some(message) { fail Trouble { message } }
 
+  _ = Exec.killed_leftovers(@child)  // Unless this is asked, the runtime warns about them.
   match exec.wait_for_end(@child) {
     :exited(code) => :exited(code)
     :killed(signal) => :killed(signal)

@@ -114,7 +114,7 @@ def test_whatever_a_player_leaves_behind_may_finish_but_not_stay():
         (f"set -m; {late} & set +m", "Late\n"),
         ("sleep 99 &", ""),
         ("setsid sleep 99 &", ""),
-        ("cat < /dev/tty &", ""),
+        ("exec 3<&0; cat <&3 &", ""),
     ]:
         for ending, words in [("exit 3", "exited with code 3"), ("kill -9 $$", "was killed by signal 9")]:
             output = play(lesson(f"{leftover}\n{ending}", quiet_ms=1000))
