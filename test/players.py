@@ -6,7 +6,8 @@ from harness import *
 
 # Each player pauses in the middle of a reply, for longer than any silence that could end one.
 PAUSING = """
-import os, select, subprocess, sys, threading, time
+import ctypes, os, select, struct, subprocess, sys, threading, time
+libc = ctypes.CDLL(None)
 def poll(descriptor, timeout=None):
     poller = select.poll(); poller.register(descriptor, select.POLLIN); poller.poll(timeout)
 def epoll(descriptor, timeout=None):
@@ -16,6 +17,14 @@ def in_thread(work):
 def spin():
     until = time.monotonic() + 0.3
     while time.monotonic() < until: pass
+def timer(nanoseconds):
+    descriptor = libc.timerfd_create(1, 0)
+    libc.timerfd_settime(descriptor, 0, struct.pack("4q", 0, 0, 0, nanoseconds), None)
+    return descriptor
+def nested(*descriptors):
+    poller = select.epoll()
+    for descriptor in descriptors: poller.register(descriptor, select.EPOLLIN)
+    return poller
 pipe, _ = os.pipe()
 for turn in range(2):
     os.write(1, b"Hmm, "); {pause}; os.write(1, b"well? ")
@@ -61,6 +70,19 @@ def test_a_wait_for_the_terminal_ends_a_reply_without_any_silence():
 def test_silence_ends_a_reply_if_the_player_has_a_timer_too():
     play_pausing("pass", "poll(0, 60000)")
     play_pausing("threading.Thread(target=time.sleep, args=[60], daemon=True).start()", "pass")
+
+
+def test_a_timer_that_is_a_descriptor_does_not_end_a_reply():
+    play_pausing("select.select([0, timer(100_000_000)], [], [])", "pass", quiet_ms=3_600_000)
+
+
+def test_a_helper_on_a_terminal_of_its_own_does_not_end_a_reply():
+    helper = "helper = subprocess.Popen(['cat'], stdin=os.openpty()[1])"
+    play_pausing(f"{helper}; time.sleep(0.3); helper.kill(); helper.wait()", "pass", quiet_ms=1)
+
+
+def test_a_wait_for_the_terminal_inside_another_wait_ends_a_reply():
+    play_pausing("pass", "select.select([nested(0)], [], [])", quiet_ms=3_600_000, timeout_seconds=5)
 
 
 def test_a_child_may_do_the_reading():
