@@ -1,6 +1,7 @@
 #!/usr/bin/env python3
 """Where a reply ends, with real players that wait for input in different ways."""
 import signal
+from concurrent.futures import ThreadPoolExecutor
 
 from harness import *
 
@@ -83,6 +84,52 @@ def test_a_helper_on_a_terminal_of_its_own_does_not_end_a_reply():
 
 def test_a_wait_for_the_terminal_inside_another_wait_ends_a_reply():
     play_pausing("pass", "select.select([nested(0)], [], [])", quiet_ms=3_600_000, timeout_seconds=5)
+
+
+def test_a_player_is_only_surely_waiting_if_nothing_but_an_answer_can_wake_it():
+    # Nothing ever wakes these players, so the two settings show how each of them is judged.
+    source = """
+import ctypes, os, select, socket
+libc = ctypes.CDLL(None)
+ends = socket.socketpair()
+def epoll(descriptors):
+    poller = select.epoll()
+    for descriptor in descriptors: poller.register(descriptor, select.EPOLLIN)
+    return poller
+def poll(descriptors):
+    poller = select.poll()
+    for descriptor in descriptors: poller.register(descriptor, select.POLLIN)
+    return poller
+def foreign_tty():
+    _, terminal = os.openpty()
+    if os.fork(): os.wait()
+    os.setsid()
+    os.open(os.ttyname(terminal), os.O_RDWR)
+    return os.open("/dev/tty", os.O_RDONLY)
+watched = [{}]
+{}
+"""
+    waits = [
+        "select.select(watched, [], [])",
+        "poll(watched).poll()",
+        "epoll(watched).poll()",
+        "inner = epoll(watched); epoll([inner]).poll()",
+    ]
+    inside = ["os.pipe()[0]", "os.eventfd(0)", "libc.signalfd(-1, bytes(128), 0)", "os.pidfd_open(os.getpid())"]
+    outside = ["libc.timerfd_create(1, 0)", "libc.inotify_init()", "ends[0]", "os.openpty()[0]", "os.openpty()[1]", "foreign_tty()"]
+    cases = [(f"0, {other}", 3_600_000, other in inside) for other in inside + outside]
+    cases += [(f"0, {other}", 1, True) for other in outside]
+    cases += [(other, 1, False) for other in inside + outside]
+
+    def judge(case, wait):
+        watched, quiet_ms, asks = case
+        folder = lesson(source.format(watched, wait), [PYTHON, "-S"], quiet_ms=quiet_ms, timeout_seconds=10 if asks else 1)
+        ending = "" if asks else "[takeback] point 0: the player was stopped for taking too long\ntakeback> \n"
+        same((case, wait, play(folder)), (case, wait, ending))
+
+    with ThreadPoolExecutor(8) as pool:
+        for judged in [pool.submit(judge, case, wait) for case in cases for wait in waits]:
+            judged.result()
 
 
 def test_a_child_may_do_the_reading():
