@@ -64,7 +64,7 @@ A lesson is a folder with a takeback.json in it. Its attempts are saved beside t
 
 **Variable text.** A pattern is fixed text with holes, and matches anywhere in a line. `{digits}` stands for digits, `{word}` for anything up to a space, and `{text}` for anything up to the end of the line or the pattern's next part. Write `{{` for a brace. Everything else has to match byte for byte, including colors and how the player ended.
 
-**Where a reply ends.** No prompt has to be declared. `takeback` asks the kernel what each of the player's threads is blocked on, so a pause doesn't end a reply. But a player that listens to the terminal while it also has a timer, a socket, or another thread or process at work is judged by silence. If it pauses like that, as a Node player may with readline open, set `quiet_ms` above its longest pause. Answers are whole lines, so full-screen players aren't supported.
+**Where a reply ends.** No prompt has to be declared. `takeback` asks the kernel what each of the player's threads is blocked on, so a pause doesn't end a reply. But a player that listens to the terminal while it also has a timeout, a timerfd, a socket, another terminal, or another thread or process at work is judged by silence. If it pauses like that, as a Node player may with readline open, set `quiet_ms` above its longest pause. Answers are whole lines, so full-screen players aren't supported.
 
 **Files.** Each copy has its own lesson folder, `HOME` and `TMPDIR`, and can't create, write, rename or remove a file anywhere else, or change one's mode, owner, times or attributes. That doesn't cover what a server or another program saves for it. Nor is it a defense against a hostile player, which could swap a link while its `chmod` is being checked, or set an attribute through io_uring. With `"confine": false`, whatever a player changes outside its copy is shared by all branches. You need that on older kernels, and in a container that has a seccomp listener of its own.
 

@@ -16,7 +16,23 @@ pub data Thread { id: Int, role: Role, sleeps: Int }
 
 pub type Activity = waiting | maybe_waiting | busy
 
-type DescriptorKind = terminal | socket | other
+// What can make a descriptor readable.
+type DescriptorKind =
+  | terminal  // an answer
+  | peer      // only another thread or process
+  | other     // anything else, such as a timer, the network or a different terminal
+
+// In /proc/PID/fdinfo, only an eventfd, a signalfd and a pidfd have these fields.
+const peer_fields: List<Text> = ["eventfd-count", "sigmask", "Pid"]
+
+// Linux allows no more epoll descriptors inside one another.
+const max_epoll_depth = 5
+
+// The major and minor numbers of a device.
+type Device = (Int, Int)
+
+const controlling_terminal: Device = (5, 0)  // /dev/tty
+const no_terminal: Device = (0, 0)
 
 pub fn judge(threads: [Thread]) -> Activity {
   // A player that's only pausing is never taken to be waiting, and nor is one that may go on.
@@ -31,9 +47,9 @@ pub fn judge(threads: [Thread]) -> Activity {
   }
 }
 
-// A wait that includes the terminal and a socket may really be for a server's response.
+// A wait that includes the terminal may really be for a timer, or for a server's response.
 fn role_of_input(kinds: [DescriptorKind], has_timeout: Bool) -> Role {
-  may_wake_by_itself = has_timeout or kinds.has(:socket)
+  may_wake_by_itself = has_timeout or kinds.has(:other)
   match (kinds.has(:terminal), may_wake_by_itself) {
     (true, false) => :reading
     (true, true) => :listening
@@ -42,15 +58,43 @@ fn role_of_input(kinds: [DescriptorKind], has_timeout: Bool) -> Role {
   }
 }
 
-fn kind_of(pid: Int, descriptor: u32) -> DescriptorKind {
+// Returns a process's controlling terminal, from its line in /proc/PID/stat.
+fn parse_terminal(stat: [u8]) -> Device? {
+  (_, after_name) = stat.cut_last(')')
+  number = try (try (try after_name).words().get(4)).to_int()
+  ((number >> 8) & 0xfff, (number & 0xff) | ((number >> 12) & 0xfff00))
+}
+
+fn terminal_of(pid: Int) -> Device? { parse_terminal(io.read("/proc/{pid}/stat")) }
+
+// A process that has no controlling terminal was handed its /dev/tty by one that had.
+fn is_terminal(pid: Int, device: Device, terminal: Device) -> Bool {
+  if device != controlling_terminal { return device == terminal }
+  terminal_of(pid) is some(own) and (own == terminal or own == no_terminal)
+}
+
+fn read_descriptor_info(pid: Int, descriptor: u32) -> Text {
+  io.read_text("/proc/{pid}/fdinfo/{descriptor}")
+}
+
+// An epoll descriptor stands for all of those that it watches. `terminal` is the player's.
+fn kinds_of(pid: Int, descriptor: u32, terminal: Device, depth: Int = 0) -> List<DescriptorKind> {
   // The entry is a link, which a path with data in it wouldn't follow.
   entry = system.any_path("/proc/{pid}/fd/{descriptor}")
-  file = file_details.metadata(entry, follow: true) else return :other
-  match (file.kind, file.major, file.minor) {
-    (:char_device, 136..=143, _) | (:char_device, 5, 0) => :terminal  // /dev/pts/N or /dev/tty
-    (:socket, _, _) => :socket
-    else => :other
+  file = file_details.metadata(entry, follow: true) else return [:other]
+  if file.kind is :pipe { return [:peer] }
+
+  if file.kind is :char_device {
+    return [if is_terminal(pid, (file.major, file.minor), terminal) { :terminal } else { :other }]
   }
+
+  info = read_descriptor_info(pid, descriptor)
+  if status_field(info, "tfd") is not none and depth < max_epoll_depth {
+    watched = syscalls.descriptors_in_epoll(info)
+    return watched.flat_map(inner => kinds_of(pid, inner, terminal, depth + 1))
+  }
+
+  [if peer_fields.any(field => status_field(info, field) is not none) { :peer } else { :other }]
 }
 
 // Returns none if the process's memory can't be read.
@@ -66,12 +110,12 @@ fn descriptors_of(pid: Int, sources: Sources) -> List<u32>? {
       entries = try Kernel.read_memory(pid, address, Int(count) * syscalls.poll_entry_size)
       syscalls.descriptors_in_poll_list(entries)
     }
-    :epoll(epoll) => syscalls.descriptors_in_epoll(io.read_text("/proc/{pid}/fdinfo/{epoll}"))
+    :epoll(epoll) => syscalls.descriptors_in_epoll(read_descriptor_info(pid, epoll))
   }
 }
 
 // A thread that we may not inspect counts as listening, so that silence ends its replies.
-fn role_of_sleeper(pid: Int, id: Int, processor: Processor?) -> Role {
+fn role_of_sleeper(pid: Int, id: Int, terminal: Device, processor: Processor?) -> Role {
   line = io.read_text("/proc/{pid}/task/{id}/syscall") catch io.Error { reason: :denied, .. } {
     return :listening
   }
@@ -79,7 +123,10 @@ fn role_of_sleeper(pid: Int, id: Int, processor: Processor?) -> Role {
   match syscalls.parse_wait(line, processor else return :listening) {
     :input(sources, has_timeout) => {
       descriptors = descriptors_of(pid, sources) else return :listening
-      role_of_input(descriptors.map(descriptor => kind_of(pid, descriptor)), has_timeout)
+      role_of_input(
+        descriptors.flat_map(descriptor => kinds_of(pid, descriptor, terminal)),
+        has_timeout,
+      )
     }
     :peer => :resting
     :other => :working
@@ -96,11 +143,11 @@ fn read_status(pid: Int, id: Int) -> Text {
   io.read("/proc/{pid}/task/{id}/status").utf8_lossy()  // A thread's name can be any bytes.
 }
 
-fn observe_thread(pid: Int, id: Int, processor: Processor?) -> Thread? {
+fn observe_thread(pid: Int, id: Int, terminal: Device, processor: Processor?) -> Thread? {
   // The count is read after the role. So if two observations agree, the thread slept from the end
   // of the first to the start of the second.
   role: Role = match try status_field(read_status(pid, id), "State") {
-    "S" => role_of_sleeper(pid, id, processor)
+    "S" => role_of_sleeper(pid, id, terminal, processor)
     "Z" => :resting
     else => :working
   }
@@ -117,12 +164,14 @@ fn observe_family(leader: Int, processor: Processor?) -> List<Thread>? {
   status = read_status(leader, leader)
   if status_field(status, "State") == "Z" and status_field(status, "Threads") == "1" { return none }
 
+  terminal = try terminal_of(leader)
+
   // The leader's parent only tracks it, and adopts any of its descendants that are orphaned.
   tracker = try (try status_field(status, "PPid")).to_int()
   var threads = List<Thread>(), processes = children_of(tracker, tracker)
   while processes.pop() is some(pid) {
     for id in io.list_names("/proc/{pid}/task").filter_map(name => name.to_int()) {
-      threads.push(try observe_thread(pid, id, processor))
+      threads.push(try observe_thread(pid, id, terminal, processor))
       processes.append(children_of(pid, id))
     }
   }

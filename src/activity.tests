@@ -13,11 +13,11 @@ test "a player is surely waiting only if nothing else can wake it" {
 }
 
 test "a thread's role depends on what it waits for" {
-  expect role_of_input([:other, :terminal], false) == :reading
+  expect role_of_input([:peer, :terminal], false) == :reading
   expect role_of_input([:terminal], true) == :listening
-  expect role_of_input([:terminal, :socket], false) == :listening
-  expect role_of_input([:other], false) == :resting
-  expect role_of_input([:socket], false) == :working
+  expect role_of_input([:terminal, :other], false) == :listening
+  expect role_of_input([:peer], false) == :resting
+  expect role_of_input([:other], false) == :working
   expect role_of_input([], true) == :working
 }
 
@@ -27,4 +27,10 @@ test "a field of the status is found by its whole name" {
   expect status_field(status, "State") == "S"
   expect status_field(status, "voluntary_ctxt_switches") == "4"
   expect status_field(status, "PPid") is none
+}
+
+test "a process's terminal is found after its name, whatever that is" {
+  expect parse_terminal("7 (a) S 1 (b) S 1 7 7 34819 7 4194304") == (136, 3)
+  expect parse_terminal("7 (sh) S 1 7 7 1083436 7 4194304") == (136, 300)
+  expect parse_terminal("") is none
 }

@@ -64,6 +64,7 @@ def test_a_wait_for_the_terminal_ends_a_reply_without_any_silence():
         "epoll(0)",
         "poll(os.open('/dev/tty', os.O_RDONLY))",
         "in_thread(lambda: poll(0))",
+        "subprocess.run([sys.executable, '-c', 'import select; select.select([0], [], [])'], stdin=open('/dev/tty'), start_new_session=True)",
     ]:
         play_pausing("pass", wait, quiet_ms=3_600_000)
 
