@@ -1,9 +1,25 @@
 import ./samples { cafe, turn }
+import ./story { Reply }
+import ./tree { Point }
 
 test "a difference shows the changed lines, but not the variable ones" {
   found = Divergence { point: 1, heard: turn("tea", "tea\nMilk or honey?\n\u{1b}[1m> ") }
   expect difference(cafe(), found, [Pattern.parse("or \{word}")])
     == "    Milk or \{word}\n  - > \n  + <1b>[1m> \n"
+}
+
+fn difference_between(recorded: List<u8>, heard: List<u8>) -> Text {
+  var tree = Tree.new()
+  tree.add(Point { parent: none, turn: opening(recorded) })
+  difference(tree, Divergence { point: 0, heard: opening(heard) }, [])
+}
+
+fn opening(text: List<u8>) -> Turn { Turn { answer: none, reply: Reply { text, ending: :asks } } }
+
+test "a change to a byte that isn't UTF-8, or to the last line break, can be seen" {
+  expect difference_between(['t', 'h', 0xe9], ['t', 'h', 0xe8]) == "  - th<e9>\n  + th<e8>\n"
+  expect difference_between(['a', '\n'], ['a'])
+    == "  - a\n  + a\n  - [a line break at the end]\n  + [no line break at the end]\n"
 }
 
 test "a different ending is shown" {
