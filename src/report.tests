@@ -22,6 +22,26 @@ test "a change to a byte that isn't UTF-8, or to the last line break, can be see
     == "  - a\n  + a\n  - [a line break at the end]\n  + [no line break at the end]\n"
 }
 
+fn marked_lines(shown: Str, mark: Str) -> List<Text> {
+  shown.lines().filter_map(line => "{try line.strip_prefix("  {mark} ")}")
+}
+
+test "any byte that's changed, added or lost makes the old and the new lines differ" (
+  text: List<u8>,
+  byte: u8,
+) {
+  for at in 0..=text.size {
+    var longer = copy text, changed = copy text
+    longer.insert(at, byte)
+    if at < text.size { changed[at] = byte }
+    for other in [longer, changed].filter(edited => edited != text) {
+      for shown in [difference_between(text, other), difference_between(other, text)] {
+        expect marked_lines(shown, "-") != marked_lines(shown, "+")
+      }
+    }
+  }
+}
+
 test "a different ending is shown" {
   found = Divergence { point: 2, heard: turn("milk", "milk\nHere you are.\n", :exited(1)) }
   expect difference(cafe(), found, [])
