@@ -56,17 +56,19 @@ A lesson is a folder with a takeback.json in it. Its attempts are saved beside t
 |-|-|-|
 | `player` | | The program and its arguments. It starts in a copy of the folder, so name the lesson's files by relative paths |
 | `variable` | `[]` | Patterns for the text that may differ between runs |
-| `spares` | 3 | How many spare copies to park. Use 0 if copies would compete for something, such as a network port |
+| `spares` | 3 | How many spare copies to park |
 | `quiet_ms` | 300 | The silence that ends a reply, if it's unclear whether the player is waiting. Processes that outlive the player get this long to finish |
 | `timeout_seconds` | 30 | The longest that a reply may take, before the player is stopped |
 | `max_reply_bytes` | 1048576 | The most that a reply may hold, before the player is stopped |
 | `confine` | `true` | Whether the kernel keeps the player from changing files outside its copy |
 
-**Variable text.** A pattern is fixed text with holes, and matches anywhere in a line. `{digits}` stands for digits, `{word}` for anything up to a space, and `{text}` for anything up to the end of the line or the pattern's next part. Write `{{` for a brace. Everything else has to match byte for byte, including colors and how the player ended.
+**Several copies run at once.** Even with no spares, your copy stays until the one that replaces it has been checked. So a player that needs something to itself, such as a fixed network port, can be checked by `takeback check`, but can't go back while it's running.
 
-**Where a reply ends.** No prompt has to be declared. `takeback` asks the kernel what each of the player's threads is blocked on, so a pause doesn't end a reply. But a player that listens to the terminal while it also has a timeout, a timerfd, a socket, another terminal, or another thread or process at work is judged by silence. If it pauses like that, as a Node player may with readline open, set `quiet_ms` above its longest pause. Answers are whole lines, so full-screen players aren't supported.
+**Variable text.** A pattern is fixed text with holes, and matches anywhere in a line. `{digits}` stands for digits, `{word}` for anything but a space, and `{text}` for anything. A hole stops as soon as the rest of the pattern fits, or takes all that it can if it comes last. So for "took 1.25s.", write `took {word}s.`, since `took {word}.` would stop at the first dot. Write `{{` for a brace. Everything else has to match byte for byte, including colors and how the player ended.
 
-**Files.** Each copy has its own lesson folder, `HOME` and `TMPDIR`, and can't create, write, rename or remove a file anywhere else, or change one's mode, owner, times or attributes. That doesn't cover what a server or another program saves for it. Nor is it a defense against a hostile player, which could swap a link while its `chmod` is being checked, or set an attribute through io_uring. With `"confine": false`, whatever a player changes outside its copy is shared by all branches. You need that on older kernels, and in a container that has a seccomp listener of its own.
+**Where a reply ends.** No prompt has to be declared. `takeback` asks the kernel what each of the player's threads is blocked on, so a pause doesn't end a reply. But a player that listens to the terminal while it also has a timeout, a timerfd, a socket, another terminal, or another thread or process at work is judged by silence. If it pauses like that, as a Node player may with readline open, set `quiet_ms` above its longest pause, and below `timeout_seconds`. A timer that sends a signal, such as `alarm`, can't be seen, so a player that reads while one is running counts as waiting. A player that only glances at the terminal between sleeps never does, and is stopped for taking too long. Answers are whole lines, so full-screen players aren't supported.
+
+**Files.** Each copy has its own lesson folder, `HOME` and `TMPDIR`, and can't create, write, rename or remove a file anywhere else, or change one's mode, owner, times or attributes. Even /tmp and /dev/shm are closed to it, and Python's multiprocessing needs the latter. That doesn't cover what a server or another program saves for it. Nor is it a defense against a hostile player, which could swap a link while its `chmod` is being checked, or set an attribute through io_uring. With `"confine": false`, whatever a player changes outside its copy is shared by all branches. You need that on older kernels, and in a container that has a seccomp listener of its own.
 
 ## What's proved, and what's only tested
 
@@ -79,12 +81,12 @@ The proofs cover calls that return, so they don't rule out a hang or a panic. Th
 
 **The comparison**
 - Proved: it requires the same answer, the same ending, and texts that differ only in what fills the holes of your patterns, as you wrote them. It never hides a line that was added or lost, or a change to a reply in which no pattern occurs. It accepts an identical turn.
-- Only tested: that it does accept texts that differ only in their holes, and which match wins where several overlap, both against a slow model. So are reading takeback.json, and putting `<copy>` for a copy's folder.
+- Only tested, against a slow model: where each hole stops, and which match wins where several overlap. Those decide whether texts that differ only in their holes are accepted. Reading takeback.json, and putting `<copy>` for a copy's folder, are only tested too.
 
 **Checking**
 - Proved: a check covers every branch. It finds that one holds only if a copy that it started told all of it again. A divergence that it finds is on that branch, and is the first that such a copy met there.
-- Proved: `check` exits with 0 only if every branch holds or was retaken, by the rule in NOTES.md, and with 1 only if one does neither. It never passes if every branch diverges.
-- Only tested: the wording of the report, and that `check` exits with 2 only when it can't do its job.
+- Proved: `check` exits with 0 only if every branch holds or was retaken, by the rule in NOTES.md, and with 1 only if one does neither. It never passes if every branch diverges, but does if there are none. Playing on from a retake never undoes it.
+- Only tested: that `:retake` gives the point's answers, the wording of the report, and that `check` exits with 2 only when it can't do its job.
 
 **Spares**
 - Proved: you never get a spare that was seen to print or end unasked, and it's looked at once more when you ask for it. `:back` and `:go` look for an edit first, and you never get a spare from before one that was found.
@@ -96,10 +98,10 @@ The proofs cover calls that return, so they don't rule out a hang or a panic. Th
 
 **Files**
 - Proved: the launcher doesn't start a player that it was told to confine unless the kernel has taken both of its restrictions.
-- Only tested, with real players: that it's told to, that the restrictions keep branches and the lesson apart, and that a copy has the lesson's files. The kernel and src/warden.c enforce them at run time.
+- Only tested, with real players: that it's told to, that the restrictions keep branches and the lesson apart, and that a copy has the lesson's files and links. The kernel and src/warden.c enforce them at run time.
 
 **Where a reply ends**
 - Proved: only once a thread of the player has been judged to be listening, the player has ended, or the reply has passed a limit.
 - Only tested, with real players: judging a thread from /proc, and the wait for silence.
 
-The scripts in test/ also check that no process or copy is left behind. Generated sessions are compared with a model, and run with copies that fail at any time.
+The scripts in test/ run without root's right to ignore a file's mode. They also check that no process or copy is left behind. Generated sessions are compared with a model, and run with copies that fail at any time.
