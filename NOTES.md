@@ -1,15 +1,8 @@
 # Notes
 
 ## Open questions
-- SPEC.md doesn't say what becomes of a branch that an edit has broken. It's kept as it was recorded, and the edited lesson's replies make a new branch beside it. Nothing deletes a branch, so a tree only grows.
-- SPEC.md doesn't limit a reply. A player that hangs or prints forever is stopped by two settings, `timeout_seconds` and `max_reply_bytes`, and that's recorded as how the reply ended.
-- SPEC.md doesn't say how far "files" reaches. Rule 3 is enforced for whatever the player's own processes do to a file, including its mode, owner, times and attributes. It can't be for what a server saves for the player, or against a player that's written to escape, and `"confine": false` gives it up for files outside the copy. Should that setting stay? Kernels before 6.2 need it, and so does a player that uses /dev/shm. A player that's written to escape can change an outside file's mode by swapping a link, and its attributes through io_uring. Should io_uring be refused, though some players would then fail?
-- Should a player that needs a fixed port or a lock be able to go back? It can't now, since rule 1 keeps the old copy running, and `:retake` records the new copy's complaint as a branch. Stopping the old copy first would lose the designer's place whenever the replay diverged.
 - Should there be a way to accept or retire a broken branch by hand? Without one, `check` fails for good if an answer that used to go on now ends the lesson with a code other than 0. The other way round, if a mistake makes the lesson exit early with 0, playing that far retakes every branch below. And should `check` pass when there are no attempts, as it does now?
 - Should an edit inside a linked folder, or to a player that's installed elsewhere, retire the spares? It doesn't, so the next `:back` may hand over a copy that read the old files. Listing every linked folder would slow each `:back`, and `"spares": 0` avoids the problem.
-- Should spares expire? A player that times its answers counts the time that a spare was parked, so it may say "too slow" to the first one.
-- Should a setting let silence alone end a reply? A player that pauses on a signal's timer, or that only glances at the terminal between sleeps, would need it.
-- Is it acceptable that a confined player's chmod or touch can fail with EINTR, if a signal arrives while it's being checked? That was 4 calls in 50,000 with 100 signals a second. The alternative is to stop guarding modes and times.
 
 ## Rules that must always hold
 1. I get control at an earlier point only if every replayed reply matched the recorded one, apart from the text that I declared variable. If one didn't, I stay where I was.

@@ -48,6 +48,8 @@ To start an answer with a colon, type two. Now change `lait` to `citron` in exam
 
 `check` exits with 1 if a branch diverges and hasn't been retaken. Every command exits with 2 if it can't do its job.
 
+A branch that an edit has broken is kept as it was recorded, and the edited lesson's replies make a new one beside it. Nothing deletes a branch, so a tree only grows.
+
 ## Your own lesson
 
 A lesson is a folder with a takeback.json in it. Its attempts are saved beside that, in .takeback/. Only `player` is required:
@@ -62,13 +64,15 @@ A lesson is a folder with a takeback.json in it. Its attempts are saved beside t
 | `max_reply_bytes` | 1048576 | The most that a reply may hold, before the player is stopped |
 | `confine` | `true` | Whether the kernel keeps the player from changing files outside its copy |
 
-**Several copies run at once.** Even with no spares, your copy stays until the one that replaces it has been checked. So a player that needs something to itself, such as a fixed network port, can be checked by `takeback check`, but can't go back while it's running.
+**Several copies run at once.** Even with no spares, your copy stays until the one that replaces it has been checked. So a player that needs something to itself, such as a fixed network port, can be checked by `takeback check`, but can't go back while it's running. A `:retake` would record the new copy's complaint as a branch.
+
+**Spares** don't expire, so a player that times its answers counts the time that one was parked. Nor is an edit noticed in a player that's installed elsewhere. Set `"spares": 0` for a lesson that times its answers, or while you're editing such a player.
 
 **Variable text.** A pattern is fixed text with holes, and matches anywhere in a line. `{digits}` stands for digits, `{word}` for anything but a space, and `{text}` for anything. A hole stops as soon as the rest of the pattern fits, or takes all that it can if it comes last. So for "took 1.25s.", write `took {word}s.`, since `took {word}.` would stop at the first dot. Write `{{` for a brace. Everything else has to match byte for byte, including colors and how the player ended.
 
-**Where a reply ends.** No prompt has to be declared. `takeback` asks the kernel what each of the player's threads is blocked on, so a pause doesn't end a reply. But a player that listens to the terminal while it also has a timeout, a timerfd, a socket, another terminal, or another thread or process at work is judged by silence. If it pauses like that, as a Node player may with readline open, set `quiet_ms` above its longest pause, and below `timeout_seconds`. A timer that sends a signal, such as `alarm`, can't be seen, so a player that reads while one is running counts as waiting. A player that only glances at the terminal between sleeps never does, and is stopped for taking too long. Answers are whole lines, so full-screen players aren't supported.
+**Where a reply ends.** No prompt has to be declared. `takeback` asks the kernel what each of the player's threads is blocked on, so a pause doesn't end a reply. But a player that listens to the terminal while it also has a timeout, a timerfd, a socket, another terminal, or another thread or process at work is judged by silence. If it pauses like that, as a Node player may with readline open, set `quiet_ms` above its longest pause, and below `timeout_seconds`. A timer that sends a signal, such as `alarm`, can't be seen, so a player that reads while one is running counts as waiting. Silence alone ends no reply, so a player that only glances at the terminal between sleeps is stopped for taking too long. A reply that passes `timeout_seconds` or `max_reply_bytes` is recorded as ending that way. Answers are whole lines, so full-screen players aren't supported.
 
-**Files.** Each copy has its own lesson folder, `HOME` and `TMPDIR`, and can't create, write, rename or remove a file anywhere else, or change one's mode, owner, times or attributes. Even /tmp and /dev/shm are closed to it, and Python's multiprocessing needs the latter. That doesn't cover what a server or another program saves for it. Nor is it a defense against a hostile player, which could swap a link while its `chmod` is being checked, or set an attribute through io_uring. With `"confine": false`, whatever a player changes outside its copy is shared by all branches. You need that on older kernels, and in a container that has a seccomp listener of its own.
+**Files.** Each copy has its own lesson folder, `HOME` and `TMPDIR`, and can't create, write, rename or remove a file anywhere else, or change one's mode, owner, times or attributes. Even /tmp and /dev/shm are closed to it, and Python's multiprocessing needs the latter. That doesn't cover what a server or another program saves for it. Nor is it a defense against a hostile player, which could swap a link while its `chmod` is being checked, or set an attribute through io_uring, which isn't refused. Rarely, a `chmod` or a `touch` fails with EINTR, if a signal arrives while it's being checked (4 calls in 50,000, at 100 signals a second). With `"confine": false`, whatever a player changes outside its copy is shared by all branches. You need that on older kernels, for a player that uses /dev/shm, and in a container that has a seccomp listener of its own.
 
 ## What's proved, and what's only tested
 
