@@ -94,6 +94,13 @@ pub spec fn is_all_well(tree: Tree, findings: [Finding]) -> Bool {
   }
 }
 
+// Whether the lesson took all of this branch's answers, on the way to one that holds.
+pub spec fn can_give_answers(tree: Tree, findings: [Finding], tip: Size) -> Bool {
+  any held in findings {
+    held.divergence is none and tree.answers_along(tip).is_prefix_of(tree.answers_along(held.tip))
+  }
+}
+
 // Whether this branch was given the other's answers, or all that the lesson now takes of them. A
 // new crash on the way doesn't count, or meeting one would hide the branches that it broke.
 fn Branch.retakes(self, other: Branch) -> Bool {

@@ -86,6 +86,11 @@ pub fn of_check(tree: Tree, findings: [Finding], patterns: [Pattern]) -> CheckRe
     findings.any(finding => finding.divergence is none)
   }
 
+  // Nor does one that leaves a branch with answers that can't all be given.
+  claim if result.has_passed {
+    every finding in findings { check.can_give_answers(tree, findings, finding.tip) }
+  }
+
   retakes = check.find_retakes(tree, findings)
   var text = "", shown = Set<Size>()
   for finding in findings {
