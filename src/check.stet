@@ -72,13 +72,10 @@ fn Branch.of(tree: Tree, tip: Size) -> Branch {
 spec fn takes_place_of(tree: Tree, newer: Size, older: Size) -> Bool {
   (given, wanted) = (tree.answers_along(newer), tree.answers_along(older))
   ending = tree.points.get(newer)?.turn.reply.ending
-  if ending is not some(:asks | :exited(0)) {
-    wanted.is_prefix_of(given)
-      and (given.size > wanted.size or ending == tree.points.get(older)?.turn.reply.ending)
-  } else {
-    wanted.is_prefix_of(given)
-      or (ending is some(:exited(0)) and given.size >= 1 and given.is_prefix_of(wanted))
-  }
+  wanted.is_prefix_of(given)
+    and (ending is some(:asks | :exited(0))
+      or given.size > wanted.size
+      or ending == tree.points.get(older)?.turn.reply.ending)
 }
 
 spec fn is_retaken_as(tree: Tree, findings: [Finding], older: Size, newer: Size) -> Bool {
@@ -101,13 +98,11 @@ pub spec fn can_give_answers(tree: Tree, findings: [Finding], tip: Size) -> Bool
   }
 }
 
-// Whether this branch was given the other's answers, or all that the lesson now takes of them. A
-// new crash on the way doesn't count, or meeting one would hide the branches that it broke.
+// Whether this branch was given all of the other's answers. A new crash at the last of them doesn't
+// count, or meeting one would hide the branch that it broke.
 fn Branch.retakes(self, other: Branch) -> Bool {
   match @ending {
-    :asks => @answers.starts_with(other.answers)
-    :exited(0) => @answers.starts_with(other.answers)
-      or (not @answers.is_empty() and other.answers.starts_with(@answers))
+    :asks | :exited(0) => @answers.starts_with(other.answers)
     :exited(_) | :killed(_) | :timed_out | :too_long => @answers.starts_with(other.answers)
       and (@answers.size > other.answers.size or @ending == other.ending)
   }

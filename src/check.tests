@@ -43,9 +43,10 @@ test "a branch is retaken once its answers have been played again" {
   expect find_retakes(tree, check_branches(tree, [])) == Map.of_pairs([(2, 6)])
 }
 
-test "a lesson that now finishes sooner retakes a branch, but one that crashes doesn't" {
+test "a lesson that now finishes sooner doesn't retake a branch, and nor does one that crashes" {
   broken = Branch { tip: 2, answers: ["a", "b"], ending: :asks }
-  expect Branch { tip: 3, answers: ["a"], ending: :exited(0) }.retakes(broken)
+  expect Branch { ..broken, ending: :exited(0) }.retakes(broken)
+  expect not Branch { tip: 3, answers: ["a"], ending: :exited(0) }.retakes(broken)
   expect not Branch { tip: 3, answers: ["a"], ending: :asks }.retakes(broken)
   expect not Branch { tip: 3, answers: [], ending: :exited(0) }.retakes(broken)
   expect not Branch { ..broken, ending: each(:exited(1), :killed(11), :timed_out) }.retakes(broken)

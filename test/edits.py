@@ -59,7 +59,7 @@ def test_a_retake_stops_where_the_lesson_now_ends():
     play(folder, "tea", "yes")
     write(folder, "player", "printf 'Tea or coffee? '; read drink")
     has(play(folder, ":retake 2"), "point 3: the player finished")
-    has(run("check", folder), "1 holding, 0 diverging, 1 retaken")
+    has(run("check", folder, code=1), "1 holding, 1 diverging, 0 retaken")
 
 
 def test_a_retake_still_counts_if_a_later_answer_fails_the_lesson():
