@@ -1,5 +1,5 @@
 // These tests run the real main on a simulated machine. The scripts in test/ run real players.
-import server/scenarios { CommandResult, run_command }
+import server/scenarios { CommandResult, run_command, write_file }
 
 // This is the saved form, which later versions have to go on reading.
 const attempts = """
@@ -9,7 +9,11 @@ const attempts = """
   """
 
 fn with_tool(scene: fn()) {
-  files = [("old/.takeback/attempts.jsonl", attempts), ("new/takeback.json", "")]
+  files = [
+    ("old/.takeback/attempts.jsonl", attempts),
+    ("new/takeback.json", `{"player": ["sh", "p.sh"]}`),
+  ]
+
   scenarios.run(main, autostart: false, files: files.map(x => (x.0, x.1.bytes)), scene)
 }
 
@@ -20,5 +24,14 @@ test "tree prints the saved attempts" with scenarios {
     expect run_command("tree new") == CommandResult {}
     expect run_command("tree lost")
       == CommandResult { exit_code: 2, stderr: "takeback: \"lost\": no such file or folder\n" }
+  })
+}
+
+test "a lesson with no recorded point can't be checked" with scenarios {
+  with_tool(() => {
+    journal: Str? = each(none, "", `{"point":0,"end`)
+    if journal is some(text) { write_file("new/.takeback/attempts.jsonl", text) }
+    expect run_command("check new")
+      == CommandResult { exit_code: 2, stderr: "takeback: there are no attempts to check\n" }
   })
 }

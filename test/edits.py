@@ -11,7 +11,6 @@ echo "One $drink."
 
 def test_check_shows_which_branches_hold():
     folder = lesson(CAFE)
-    same(run("check", folder), "0 holding, 0 diverging, 0 retaken\n")
     play(folder, "tea", "yes", ":back", "no", ":go 0", "coffee", "no")
     has(run("check", folder), "3 holding, 0 diverging, 0 retaken\n")
 
