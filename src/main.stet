@@ -49,6 +49,13 @@ fn check_lesson(lesson: Path) -> u8 {
     }
   }
 
+  // It only passes if some branch was played, and held.
+  claim if succeeds and result == 0 {
+    any check.check_branches(_, _) returned findings {
+      findings.any(finding => finding.divergence is none)
+    }
+  }
+
   settings = Settings.read(lesson)
   tree = journal.read_tree(lesson)
   findings = with_stage(lesson, settings, (edit stage) => with Players = edit stage {
