@@ -1,7 +1,7 @@
 # Notes
 
 ## Open questions
-- Should there be a way to accept or retire a broken branch by hand? Without one, `check` fails for good if an answer that used to go on now ends the lesson with a code other than 0. And should `check` pass when there are no attempts, as it does now?
+- Should there be a way to accept or retire a broken branch by hand? Without one, `check` fails for good if an answer that used to go on now ends the lesson with a code other than 0.
 - Should an edit inside a linked folder, or to a player that's installed elsewhere, retire the spares? It doesn't, so the next `:back` may hand over a copy that read the old files. Listing every linked folder would slow each `:back`, and `"spares": 0` avoids the problem.
 
 ## Rules that must always hold

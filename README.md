@@ -46,7 +46,7 @@ To start an answer with a colon, type two. Now change `lait` to `citron` in exam
     branch 3 ("café") holds
     1 holding, 1 diverging, 0 retaken
 
-`check` exits with 1 if a branch diverges and hasn't been retaken. Every command exits with 2 if it can't do its job.
+`check` exits with 1 if a branch diverges and hasn't been retaken. Every command exits with 2 if it can't do its job, as `check` does if there are no attempts.
 
 A branch that an edit has broken is kept as it was recorded, and the edited lesson's replies make a new one beside it. Nothing deletes a branch, so a tree only grows.
 
@@ -89,7 +89,7 @@ The proofs cover calls that return, so they don't rule out a hang or a panic. Th
 
 **Checking**
 - Proved: a check covers every branch. It finds that one holds only if a copy that it started told all of it again. A divergence that it finds is on that branch, and is the first that such a copy met there.
-- Proved: `check` exits with 0 only if every branch holds or was retaken, by the rule in NOTES.md, and with 1 only if one does neither. It only passes if the lesson has just taken all of each branch's answers. It never passes if every branch diverges, but does if there are none. Playing on from a retake never undoes it.
+- Proved: `check` exits with 0 only if every branch holds or was retaken, by the rule in NOTES.md, and with 1 only if one does neither. It only passes if the lesson has just taken all of each branch's answers. It never passes unless some branch holds. Playing on from a retake never undoes it.
 - Only tested: that `:retake` gives the point's answers, the wording of the report, and that `check` exits with 2 only when it can't do its job.
 
 **Spares**

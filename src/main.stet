@@ -58,6 +58,8 @@ fn check_lesson(lesson: Path) -> u8 {
 
   settings = Settings.read(lesson)
   tree = journal.read_tree(lesson)
+  if tree.tips().is_empty() { fail Trouble { message: "there are no attempts to check" } }
+
   findings = with_stage(lesson, settings, (edit stage) => with Players = edit stage {
     check.check_branches(tree, settings.patterns)
   })

@@ -85,6 +85,7 @@ def test_checks_can_run_beside_each_other_and_a_session():
     folder = lesson(CAFE)
     sitting = Sitting(folder)
     sitting.read_until("coffee? ")
+    sitting.type(":spares", until="coffee? ")  # The opening is shown first, and saved before this is read.
     checks = [subprocess.Popen([PROGRAM, "check", folder], stdout=subprocess.DEVNULL, env=ENV) for _ in range(4)]
     for extra in range(10):
         sitting.type("tea", until="Milk? ")
