@@ -68,14 +68,24 @@ fn Branch.of(tree: Tree, tip: Size) -> Branch {
   Branch { tip, answers: tree.answers_to(tip), ending: tree.points[tip].turn.reply.ending }
 }
 
-// The rule in NOTES.md, for whether the branch `newer` takes the place of `older` if it holds.
+spec fn ending_at(tree: Tree, point: Size) -> Ending? { tree.points.get(point)?.turn.reply.ending }
+
+spec fn has_consented(tree: Tree, tip: Size, answers: [Answer], ending: Ending?) -> Bool {
+  any consent in tree.consents {
+    consent.tip == tip
+      and tree.answers_along(consent.retake) == answers
+      and ending_at(tree, consent.retake) == ending
+  }
+}
+
+// The rules in NOTES.md, for whether the branch `newer` takes the place of `older` if it holds.
 spec fn takes_place_of(tree: Tree, newer: Size, older: Size) -> Bool {
   (given, wanted) = (tree.answers_along(newer), tree.answers_along(older))
-  ending = tree.points.get(newer)?.turn.reply.ending
-  wanted.is_prefix_of(given)
-    and (ending is some(:asks | :exited(0))
-      or given.size > wanted.size
-      or ending == tree.points.get(older)?.turn.reply.ending)
+  ending = ending_at(tree, newer)
+  is_ending_allowed = ending is some(:asks | :exited(0))
+    or given.size > wanted.size
+    or ending == ending_at(tree, older)
+  (wanted.is_prefix_of(given) and is_ending_allowed) or has_consented(tree, older, given, ending)
 }
 
 spec fn is_retaken_as(tree: Tree, findings: [Finding], older: Size, newer: Size) -> Bool {
@@ -116,6 +126,20 @@ claim every older: Branch, retake: Branch, longer: Branch {
   if retake.retakes(older) and has_played_on { longer.retakes(older) }
 }
 
+// Whether the designer has consented to a branch like this one in place of the other.
+fn Branch.was_meant_for(self, other: Branch, tree: Tree) -> Bool {
+  claim result == has_consented(tree, other.tip, @answers, @ending)
+
+  for consent in tree.consents {
+    if consent.tip != other.tip { continue }
+
+    meant = Branch.of(tree, consent.retake)
+    if meant.answers == @answers and meant.ending == @ending { return true }
+  }
+
+  false
+}
+
 // Maps each branch that diverges to a branch that holds and has taken its place, if there is one.
 pub fn find_retakes(tree: Tree, findings: [Finding]) -> Map<Size, Size> {
   claim every older, newer in result { is_retaken_as(tree, findings, older, newer) }
@@ -134,9 +158,9 @@ pub fn find_retakes(tree: Tree, findings: [Finding]) -> Map<Size, Size> {
     if finding.divergence is none { continue }
 
     broken = Branch.of(tree, finding.tip)
-    if holding.first_where(branch => branch.retakes(broken)) is some(retake) {
-      retakes[finding.tip] = retake.tip
-    }
+    found =
+      holding.first_where(branch => branch.retakes(broken) or branch.was_meant_for(broken, tree))
+    if found is some(retake) { retakes[finding.tip] = retake.tip }
   }
 
   retakes

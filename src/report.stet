@@ -86,9 +86,13 @@ pub fn of_check(tree: Tree, findings: [Finding], patterns: [Pattern]) -> CheckRe
     findings.any(finding => finding.divergence is none)
   }
 
-  // Nor does one that leaves a branch with answers that can't all be given.
+  // Nor does one that leaves a branch with answers that can't all be given, unless the designer
+  // has consented for that branch.
   claim if result.has_passed {
-    every finding in findings { check.can_give_answers(tree, findings, finding.tip) }
+    every finding in findings {
+      check.can_give_answers(tree, findings, finding.tip)
+        or tree.consents.any(consent => consent.tip == finding.tip)
+    }
   }
 
   retakes = check.find_retakes(tree, findings)

@@ -6,11 +6,17 @@ import ./variable { Pattern }
 // A point's number is its position in the tree's list, which is the order of recording.
 pub data Point { parent: Size?, turn: Turn }
 
-pub type Tree { pub readonly points: List<Point> = [] }
+// The designer meant the branch that ends at `tip` to go as it did in a retake, which ended at the
+// point `retake`.
+pub data Consent { tip: Size, retake: Size }
+
+pub type Tree { pub readonly points: List<Point> = [], pub readonly consents: List<Consent> = [] }
   claim every at, point in @points { can_follow(@points[..at], point) }
 
-  // No point is ever removed, changed or renumbered.
-  claim every method { @points.starts_with(old @points) }
+  // No point is ever removed, changed or renumbered, and nor is a consent.
+  claim every method {
+    @points.starts_with(old @points) and @consents.starts_with(old @consents)
+  }
 
 // A point comes after its parent, which asked for its answer. A root has neither.
 pub fn can_follow(earlier: [Point], point: Point) -> Bool {
@@ -29,6 +35,13 @@ pub fn Tree.add(edit self, take point: Point) {
   claim @points == old @points + [old point]
 
   @points.push(point)
+}
+
+pub fn Tree.add_consent(edit self, consent: Consent) {
+  require consent.tip < @points.size and consent.retake < @points.size
+  claim @consents == old @consents + [consent] and @points == old @points
+
+  @consents.push(consent)
 }
 
 // Returns the point that this turn leads to from `parent`. If the turn is new there, as when an
