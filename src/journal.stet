@@ -1,19 +1,25 @@
-// Saves a lesson's tree in its folder, as one line of JSON for each point. Lines are only added.
+// Saves a lesson's tree in its folder, as one line of JSON for each point and each consent. Lines
+// are only added.
 import io
 import json { Json }
 import ./story { Answer, Ending, Reply, Turn }
-import ./tree { Point, Tree, can_follow }
+import ./tree { Consent, Point, Tree, can_follow }
 import ./trouble { Trouble }
 
 pub const folder_name = ".takeback"
 
-// `point` repeats the line's position, so that a lost line or a bad merge is noticed.
+// `point` repeats the point's position, so that a lost line or a bad merge is noticed.
 data Line { point: Size, parent: Size?, answer: Answer?, ending: Ending, reply: List<u8> }
 
 Line is Json { is_saved = true }
 
+// This comes after the lines of both of its points.
+data ConsentLine { branch: Size, retaken_anyway_as: Size }
+
+ConsentLine is Json { is_saved = true }
+
 // The right to add to a lesson's journal, which one session has at a time.
-pub unique type Journal { log: io.Appender, saved_count: Size }
+pub unique type Journal { log: io.Appender, saved_points: Size, saved_consents: Size }
 
 fn file_of(lesson: Path) -> Path { "{lesson}/.takeback/attempts.jsonl" }
 
@@ -30,31 +36,57 @@ fn encode(number: Size, point: Point) -> Text {
   "{json.encode(line)}\n"
 }
 
+fn encode_consent(consent: Consent) -> Text {
+  "{json.encode(ConsentLine { branch: consent.tip, retaken_anyway_as: consent.retake })}\n"
+}
+
 // Returns the size of the whole lines. A crash may have left part of one after them.
 fn whole_size(contents: [u8]) -> Size {
   if contents.find_last('\n') is some(at) { at + 1 } else { 0 }
 }
 
+type Damage { reason: Text }
+
+fn add_point(edit tree: Tree, line: Line) {
+  reply = Reply { text: line.reply, ending: line.ending }
+  point = Point { parent: line.parent, turn: Turn { answer: line.answer, reply } }
+  if line.point != tree.points.size or not can_follow(tree.points, point) {
+    fail Damage { reason: "its point is out of place" }
+  }
+
+  tree.add(point)
+}
+
+fn add_consent(edit tree: Tree, line: ConsentLine) {
+  if max(line.branch, line.retaken_anyway_as) >= tree.points.size {
+    fail Damage { reason: "its consent is out of place" }
+  }
+
+  tree.add_consent(Consent { tip: line.branch, retake: line.retaken_anyway_as })
+}
+
+fn add_line(edit tree: Tree, text: [u8]) {
+  line = json.decode_saved<Line>(text) catch e {
+    consent = json.decode_saved<ConsentLine>(text) catch _ { fail Damage { reason: "{e}" } }
+    add_consent(edit tree, consent)
+    return
+  }
+
+  add_point(edit tree, line)
+}
+
 fn decode(contents: [u8], file: Path) -> Tree {
-  var tree = Tree.new(), rest = contents
+  var tree = Tree.new(), rest = contents, number = 1
   while rest.cut('\n') is (text, some(after)) {
-    number = tree.points.size
-    line = json.decode_saved<Line>(text) catch e { fail damage(file, number, "{e}") }
-    reply = Reply { text: line.reply, ending: line.ending }
-    point = Point { parent: line.parent, turn: Turn { answer: line.answer, reply } }
-    if line.point != number or not can_follow(tree.points, point) {
-      fail damage(file, number, "its point is out of place")
+    add_line(edit tree, text) catch damage {
+      fail Trouble { message: "line {number} of {file} is damaged: {damage.reason}" }
     }
 
-    tree.add(point)
     rest = after
+    number += 1
   }
 
   tree
-}
-
-fn damage(file: Path, number: Size, reason: Str) -> Trouble {
-  Trouble { message: "line {number + 1} of {file} is damaged: {reason}" }
 }
 
 // Reads the tree as it stands, even if a session is adding to it.
@@ -74,7 +106,7 @@ pub fn Journal.open(lesson: Path) -> (Journal, Tree) {
       and not contents[size..].has('\n')
   }
 
-  claim if succeeds { result.0.saved_count == result.1.points.size }
+  claim if succeeds { result.0.has_saved(result.1) }
 
   io.make_folders("{lesson}/.takeback")
   var log = io.open_appender(file_of(lesson), wait: 0s) catch io.Error { reason: :busy, .. } {
@@ -84,20 +116,34 @@ pub fn Journal.open(lesson: Path) -> (Journal, Tree) {
   contents = log.file.read_all()
   tree = decode(contents, file_of(lesson))
   log.cut_to(whole_size(contents))
-  (Journal { log, saved_count: tree.points.size }, tree)
+  (Journal { log, saved_points: tree.points.size, saved_consents: tree.consents.size }, tree)
 }
 
-// Saves the points that the tree has gained since the last call, and waits for the disk.
+// Saves the points and consents that the tree has gained since the last call, and waits for the
+// disk.
 pub fn Journal.catch_up(edit self, tree: Tree) {
-  claim if succeeds and old @saved_count <= tree.points.size {
-    @saved_count == tree.points.size
-      and io.Appender.add.calls.size == tree.points.size - old @saved_count
+  spec new_points = tree.points.size - old @saved_points
+  spec new_consents = tree.consents.size - old @saved_consents
+  claim if succeeds and new_points >= 0 and new_consents >= 0 {
+    @has_saved(tree)
+      and io.Appender.add.calls.size == new_points + new_consents
       and after io.Appender.add returned _ { io.Appender.sync returned _ }
   }
 
-  if @saved_count == tree.points.size { return }
+  if @saved_points != tree.points.size {
+    for number in @saved_points..tree.points.size { @log.add(encode(number, tree.points[number])) }
+    @log.sync()
+    @saved_points = tree.points.size
+  }
 
-  for number in @saved_count..tree.points.size { @log.add(encode(number, tree.points[number])) }
-  @log.sync()
-  @saved_count = tree.points.size
+  // These wait for the points to be synced, or a power cut could keep one and lose its retake.
+  if @saved_consents != tree.consents.size {
+    for at in @saved_consents..tree.consents.size { @log.add(encode_consent(tree.consents[at])) }
+    @log.sync()
+    @saved_consents = tree.consents.size
+  }
+}
+
+spec fn Journal.has_saved(self, tree: Tree) -> Bool {
+  @saved_points == tree.points.size and @saved_consents == tree.consents.size
 }

@@ -19,6 +19,37 @@ test "any turn reads back as it was saved" (answer: Answer, reply: Reply) {
   expect read_tree("cafe").points == tree.points
 }
 
+type CafePoint = Int where 0 <= it <= 4
+
+test "consents read back as they were saved, among the points" (
+  steps: List<(CafePoint, CafePoint)?>,
+) {
+  var tree = cafe()
+  for step in steps {
+    match step {
+      some((tip, retake)) => tree.add_consent(Consent { tip, retake })
+      none => tree.add(Point { parent: 4, turn: turn("no", "no\n") })
+    }
+
+    save(tree)
+    found = read_tree("cafe")
+    expect found.points == tree.points and found.consents == tree.consents
+  }
+}
+
+test "a damaged consent is refused, by the number of its line" {
+  save(cafe())
+  good = `{"branch":2,"retaken_anyway_as":4}`
+  bad = each(good.replace("2", "5"), good.replace("4", "5"), good.replace("branch", "brunch"))
+  io.append_lines(file_of("cafe"), "{good}\n{bad}\n")
+  _ = read_tree("cafe") catch Trouble(trouble) {
+    expect trouble.message.starts_with("line 7 of ")
+    return
+  }
+
+  expect false
+}
+
 test "half a line is ignored, and the next session writes over it" {
   var tree = cafe()
   save(tree)
@@ -69,4 +100,22 @@ test "a failing disk or a power cut loses no point whose save had returned" {
   Disk.restart(Sim.below(9))
   found = read_tree("cafe").points
   expect found.size >= saved_count and cafe().points.starts_with(found)
+}
+
+test "nor do they lose a consent whose save had returned, or keep one without its retake" {
+  save(cafe())
+  var tree = cafe(), is_saved = false
+  tree.add(Point { parent: 0, turn: turn("tea", "tea\nClosed\n", :exited(3)) })
+  tree.add_consent(Consent { tip: 2, retake: 5 })
+  simulate(() => {
+    {
+      save(tree)
+      is_saved = true
+    } catch _ {}  // It may fail, but the rule still has to hold.
+  })
+
+  Disk.restart(Sim.below(9))
+  found = read_tree("cafe")
+  expect (found.consents == tree.consents and found.points == tree.points)
+    or (found.consents.is_empty() and not is_saved)
 }
