@@ -1,7 +1,6 @@
 # Notes
 
 ## Open questions
-- Should there be a way to accept or retire a broken branch by hand? Without one, `check` fails for good if an answer that used to go on now ends the lesson with a code other than 0.
 - Should an edit inside a linked folder, or to a player that's installed elsewhere, retire the spares? It doesn't, so the next `:back` may hand over a copy that read the old files. Listing every linked folder would slow each `:back`, and `"spares": 0` avoids the problem.
 
 ## Rules that must always hold
@@ -11,12 +10,13 @@
 4. A check says that a branch holds only if a fresh copy of the lesson has just told all of it again.
 5. A spare copy only saves time. It's checked like a fresh one, and I never get one from before I edited the lesson.
 6. A reply doesn't end until the player is listening for an answer, has ended, or has passed a limit.
-7. `check` never passes while a branch's answers can't all be given.
+7. `check` never passes while a branch's answers can't all be given, unless I said that I meant it for that branch.
 
 ## Other rules
 - Points are numbered from 0 in the order of recording, and a branch is named by its last point.
 - An answer that gets a matching reply leads to the existing point. A different reply, or a different opening, makes a new one.
 - A branch counts as retaken if one that holds was given all of its answers. But a branch that ends with a code other than 0, a signal or a limit only retakes one that had the same answers and ending, or one whose answers it took before it asked for more.
+- A branch may have several consents from `:retake POINT anyway`, and each goes on counting. None can be withdrawn. If I play on from its point, the longer branch has none. A retake that stops because the lesson can't be read or run saves none.
 - An edit, even to takeback.json, takes effect at the next `:back`, `:go`, `:retake` or `:check`. Until then the live copy keeps its files. An edit to anything in the lesson's folder, or to a file that a link there leads to, retires the spares, even if it has been undone, as long as it leaves a new change time on a file or a folder. An edit to any other file doesn't, even in a linked folder.
 - Spares are parked at the point before the current one, then at the nearest forks above it, and then at the other points above it. One that prints or ends while it's parked is dropped.
 - What the player prints while it's waiting is shown at once and recorded as the start of its next reply, with a warning that the turn may not replay.

@@ -32,6 +32,7 @@ Type your answers. A line that starts with a colon is a command:
 | `:tree` | Lists every point. `takeback tree LESSON` does too |
 | `:check` | Shows which branches still hold. `takeback check LESSON` does too |
 | `:retake [POINT]` | Gives a point's answers to the edited lesson, and records what it says now as a new branch |
+| `:retake POINT anyway` | Does the same for the last point of a branch, and saves your consent to what happens |
 | `:spares` | Lists the points where spare copies are parked |
 | `:help`, `:quit` | Ctrl-D and Ctrl-C quit too |
 
@@ -47,6 +48,8 @@ To start an answer with a colon, type two. Now change `lait` to `citron` in exam
     1 holding, 1 diverging, 0 retaken
 
 `check` exits with 1 if a branch diverges and hasn't been retaken. Every command exits with 2 if it can't do its job, as `check` does if there are no attempts.
+
+A branch is retaken once one that holds has been given all of its answers, unless the last of them now ends the lesson badly. If you meant to end it like that, or sooner, say so with `:retake POINT anyway`. From then on, the branch that ends at POINT also counts as retaken by any branch that holds and has exactly the answers and the ending that this retake had. The consent is for that branch alone, and counts for nothing while no such branch holds.
 
 A branch that an edit has broken is kept as it was recorded, and the edited lesson's replies make a new one beside it. Nothing deletes a branch, so a tree only grows.
 
@@ -89,7 +92,8 @@ The proofs cover calls that return, so they don't rule out a hang or a panic. Th
 
 **Checking**
 - Proved: a check covers every branch. It finds that one holds only if a copy that it started told all of it again. A divergence that it finds is on that branch, and is the first that such a copy met there.
-- Proved: `check` exits with 0 only if every branch holds or was retaken, by the rule in NOTES.md, and with 1 only if one does neither. It only passes if the lesson has just taken all of each branch's answers. It never passes unless some branch holds. Playing on from a retake never undoes it.
+- Proved: `check` exits with 0 only if every branch holds or was retaken, by the rule in NOTES.md or by a consent, and with 1 only if one does neither. It only passes if the lesson has just taken all of each branch's answers, apart from the branches with a consent. It never passes unless some branch holds. Playing on from a retake never undoes it.
+- Proved: a command only records a consent if it's `:retake POINT anyway`, for a POINT that ends a branch, and its retake got to its end. The consent is for that branch and that retake.
 - Only tested: that `:retake` gives the point's answers, the wording of the report, and that `check` exits with 2 only when it can't do its job.
 
 **Spares**
@@ -97,7 +101,7 @@ The proofs cover calls that return, so they don't rule out a hang or a panic. Th
 - Only tested: that an edit is found, which goes by the files' change times, where spares are parked, and that they're used at all.
 
 **The tree**
-- Proved: nothing in a session removes or changes a point, and each reply is recorded below the point where its answer was given. The journal is synced, with a line for each new point, before the next line is read. Opening it cuts off no whole line, and nothing at all if it's damaged.
+- Proved: nothing in a session removes or changes a point, and each reply is recorded below the point where its answer was given. The journal is synced, with a line for each new point and consent, before the next line is read. Opening it cuts off no whole line, and nothing at all if it's damaged.
 - Only tested: that what's saved reads back the same, including with a failing disk and power cuts.
 
 **Files**

@@ -65,6 +65,14 @@ fn existing_point(session: Session, point: Size) -> Size {
   point
 }
 
+fn existing_tip(session: Session, point: Size) -> Size {
+  if not session.tree.tips().has(existing_point(session, point)) {
+    fail Trouble { message: "point {point} isn't the end of a branch" }
+  }
+
+  point
+}
+
 fn earlier_point(session: Session, steps: Size) -> Size {
   if session.tree.step_back(session.point, steps) is some(point) { return point }
 
@@ -86,9 +94,14 @@ fn go(edit session: Session, edit screen: Screen, point: Size) {
   say_if_ended(edit screen, session)
 }
 
-fn retake(edit session: Session, edit screen: Screen, point: Size) {
+fn retake(edit session: Session, edit screen: Screen, point: Size, is_meant: Bool) {
   screen.say("starting again, with the answers that led to point {point}")
-  session.retake(point, piece => stream(edit screen, piece))
+  if is_meant {
+    session.retake_anyway(point, piece => stream(edit screen, piece))
+  } else {
+    session.retake(point, piece => stream(edit screen, piece))
+  }
+
   screen.say("you're at {report.name_point(session.tree, session.point)}")
   say_if_ended(edit screen, session)
 }
@@ -112,13 +125,22 @@ fn act(edit session: Session, edit screen: Screen, wanted: Request) {
   claim before Session.go(_, point) { destination(old session, wanted) == point }
   claim Session.go called == (destination(old session, wanted) is not none)
 
+  // A consent is only recorded for the end of a branch, and when the designer gives it.
+  claim before Tree.add_consent(_, consent) {
+    wanted == :retake_anyway(consent.tip) and (old session).tree.tips().has(consent.tip)
+  }
+
   match wanted {
     :answer(_) if session.live.phase is :over => screen.say("the player has ended")
     :answer(text) => answer(edit session, edit screen, text)
     :back(steps) => go(edit session, edit screen, earlier_point(session, steps))
     :go(point) => go(edit session, edit screen, existing_point(session, point))
-    :retake(point) =>
-      retake(edit session, edit screen, existing_point(session, point else session.point))
+    :retake(point) => {
+      chosen = existing_point(session, point else session.point)
+      retake(edit session, edit screen, chosen, is_meant: false)
+    }
+    :retake_anyway(point) =>
+      retake(edit session, edit screen, existing_tip(session, point), is_meant: true)
     :check => show_check(edit session, edit screen)
     :spares => screen.say("spare copies are parked at points {session.spares.parked_points()}")
     :tree => screen.show(outline.draw(session.tree, session.point))
@@ -174,6 +196,7 @@ pub fn play(edit journal: Journal, take tree: Tree) {
     session.tree.points.starts_with(old tree.points)
       and last Journal.catch_up(_, saved) returned _
       and saved.points == session.tree.points
+      and saved.consents == session.tree.consents
   }
 
   var screen = Screen.new(), keyboard = Keyboard {}

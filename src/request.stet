@@ -7,6 +7,7 @@ pub type Request =
   | back(steps: Size)
   | go(point: Size)
   | retake(point: Size?)
+  | retake_anyway(point: Size)
   | check
   | spares
   | tree
@@ -20,6 +21,8 @@ pub const help = """
     :tree            list every point
     :check           show which branches still hold
     :retake [POINT]  give a point's answers to the edited lesson, and record what it says now
+    :retake POINT anyway
+                     do that for the end of a branch, and accept what happens in its place
     :spares          list the points where spare copies are parked
     :quit            end the session (so does Ctrl-D)
 
@@ -49,6 +52,7 @@ pub fn parse(bytes: [u8]) -> Request {
     ["go", point] => :go(parse_number(point))
     ["retake"] => :retake(none)
     ["retake", point] => :retake(parse_number(point))
+    ["retake", point, "anyway"] => :retake_anyway(parse_number(point))
     ["check"] => :check
     ["spares"] => :spares
     ["tree"] => :tree

@@ -5,7 +5,7 @@ import ./replay { Divergence, has_seen_divergence, replay, retells }
 import ./run { Run }
 import ./spares { Spares }
 import ./story { Answer, Turn, is_same_turn }
-import ./tree { Tree }
+import ./tree { Consent, Tree }
 import ./trouble { Interrupted, Trouble }
 
 pub type Session {
@@ -154,6 +154,17 @@ pub fn Session.retake(edit self, point: Size, show: fn([u8])) {
   for answer in @tree.answers_to(point) {
     if @live.phase is :waiting { @answer(answer, show) }
   }
+}
+
+// Retakes the branch that ends at `tip`, and records that the designer meant it to go that way.
+pub fn Session.retake_anyway(edit self, tip: Size, show: fn([u8])) {
+  require tip < @tree.points.size
+  claim @tree.consents
+    == old @tree.consents + if succeeds { [Consent { tip, retake: @point }] } else { [] }
+  claim if succeeds { Session.retake(point: tip) returned _ }
+
+  @retake(tip, show)
+  @tree.add_consent(Consent { tip, retake: @point })
 }
 
 pub fn Session.check_branches(edit self) -> List<Finding> {

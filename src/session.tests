@@ -83,6 +83,20 @@ test "a retake records the edited lesson beside the old branch" {
   expect session.check_branches().map(finding => finding.divergence?.point) == [2, none]
 }
 
+test "a retake anyway is a retake, with a consent only if it gets to its end" {
+  var session = play("a b c")
+  Players.script["a b"] = "new"
+  failing_call = each(0..6)  // It makes five calls that can fail.
+  Players.failures = List.filled_by(6, call => call == failing_call)
+  session.retake_anyway(3, _ => {}) catch Trouble(_) {
+    expect failing_call < 5 and session.tree.consents.is_empty()
+    return
+  }
+
+  expect failing_call == 5 and session.tree.path_to(session.point) == [0, 1, 4, 5]
+  expect session.tree.consents == [Consent { tip: 3, retake: 5 }]
+}
+
 table Word | text: Str {
   a        | "a"
   b        | "b"

@@ -1,5 +1,7 @@
 #!/usr/bin/env python3
 """When a branch that an edit has broken stops failing the check."""
+import signal
+
 from harness import *
 
 TEA = "echo 'Tea?'; read a\n"
@@ -45,6 +47,119 @@ def test_an_early_exit_by_mistake_hides_no_branch():
             run("check", folder, code=1),
             f'branch 2 ("tea" "yes") {CUT_SHORT}{AS_ABOVE}branch 4 ("tea") holds\n1 holding, 2 diverging, 0 retaken\n',
         )
+
+
+def attempts(folder):
+    return open(f"{folder}/.takeback/attempts.jsonl").read()
+
+
+def test_a_change_that_was_meant_passes_branch_by_branch():
+    folder = tea_lesson()
+    write(folder, "player", TEA + "exit 0\n")
+    play(folder, "tea")
+    same(
+        play(folder, ":retake 1 anyway", ":retake 2 anyway", ":check"),
+        f"""\
+Tea?
+:retake 1 anyway
+[takeback] point 1 isn't the end of a branch
+:retake 2 anyway
+[takeback] starting again, with the answers that led to point 2
+Tea?
+tea
+[takeback] you're at point 4, after "tea"
+[takeback] point 4: the player finished
+takeback> :check
+branch 2 ("tea" "yes") diverges at point 1, and was retaken as branch 4
+branch 3 ("tea" "no") {CUT_SHORT}branch 4 ("tea") holds
+1 holding, 1 diverging, 1 retaken
+takeback> \n""",
+    )
+
+    # The consent for branch 2 was to another ending.
+    write(folder, "player", TEA + "echo Closed; exit 3\n")
+    has(
+        play(folder, ":retake 3 anyway", ":check", ":retake 2 anyway", ":retake 4 anyway"),
+        """\
+[takeback] point 5: the player exited with code 3
+takeback> :check
+branch 2 ("tea" "yes") diverges at point 1, after "tea"
+    tea
+  - Milk?
+  + Closed
+  - [the player asked for an answer]
+  + [the player exited with code 3]
+branch 3 ("tea" "no") diverges at point 1, and was retaken as branch 5
+branch 4 ("tea") diverges at point 4, after "tea"
+    tea
+  + Closed
+  - [the player finished]
+  + [the player exited with code 3]
+branch 5 ("tea") holds
+1 holding, 2 diverging, 1 retaken
+""",
+    )
+    same(
+        run("check", folder),
+        """\
+branch 2 ("tea" "yes") diverges at point 1, and was retaken as branch 5
+branch 3 ("tea" "no") diverges at point 1, and was retaken as branch 5
+branch 4 ("tea") diverges at point 4, and was retaken as branch 5
+branch 5 ("tea") holds
+1 holding, 0 diverging, 3 retaken
+""",
+    )
+
+    # The consents outlast a change of wording, once a branch like theirs holds again.
+    write(folder, "player", "echo 'Some tea?'; read a\necho Closed; exit 3\n")
+    has(run("check", folder, code=1), "0 holding, 4 diverging, 0 retaken")
+    has(
+        play(folder, ":retake 5", ":check"),
+        """\
+branch 2 ("tea" "yes") diverges at point 0, and was retaken as branch 7
+branch 3 ("tea" "no") diverges at point 0, and was retaken as branch 7
+branch 4 ("tea") diverges at point 0, and was retaken as branch 7
+branch 5 ("tea") diverges at point 0, and was retaken as branch 7
+branch 7 ("tea") holds
+1 holding, 0 diverging, 4 retaken
+""",
+    )
+
+
+def test_a_retake_anyway_prints_what_a_retake_does():
+    outputs = []
+    for command in [":retake 2", ":retake 2 anyway"]:
+        folder = tea_lesson()
+        write(folder, "player", TEA + "echo Closed; exit 3\n")
+        outputs.append(play(folder, command, ":tree").replace(command, ""))
+    same(*outputs)
+
+
+def test_a_retake_anyway_needs_the_end_of_a_branch():
+    folder = tea_lesson()
+    before = attempts(folder)
+    write(folder, "player", TEA + "exit 3\n")
+    for command, reply in [
+        (":retake 0 anyway", "point 0 isn't the end of a branch"),
+        (":retake 4 anyway", "there's no point 4"),
+        (":retake anyway", 'expected a number, and not "anyway"'),
+    ]:
+        same(play(folder, command), f"Tea?\n{command}\n[takeback] {reply}\n")
+    same(attempts(folder), before)
+    has(play(folder, ":help"), ":retake POINT anyway")
+
+
+def test_an_interrupted_retake_saves_no_consent():
+    for number in [signal.SIGINT, signal.SIGTERM, signal.SIGHUP]:
+        folder = tea_lesson()
+        before = attempts(folder)
+        write(folder, "player", TEA + "echo Closing; sleep 99\n")
+        sitting = Sitting(folder)
+        sitting.read_until("Tea?\n")
+        sitting.type(":retake 2 anyway", until="Closing\n")
+        sitting.process.send_signal(number)
+        same(sitting.process.wait(30), -number)
+        same(attempts(folder), before)
 
 
 run_tests(globals())
