@@ -72,6 +72,22 @@ def test_an_edit_to_a_linked_file_retires_the_spares():
     sitting.quit()
 
 
+def test_an_edit_in_a_linked_folder_retires_the_spares():
+    folder = lesson('printf "Tea?> "; read a; printf "$(cat words/q)> "; read b; printf "Sugar?> "; read c')
+    words = lesson("")
+    write(words, "q", "Milk?")
+    os.symlink(words, f"{folder}/words")
+    sitting = Sitting(folder)
+    sitting.read_until("> ")
+    sitting.type("tea", until="> ")
+    sitting.type("yes", until="> ")
+    park(sitting, [0, 1])
+    write(words, "q", "Lemon?")
+    has(sitting.type(":back", until="Milk?> "), "the lesson diverges at point 1")
+    has(sitting.read_until("Sugar?> "), "+ Lemon?> \n[takeback] you're still at point 2")
+    sitting.quit()
+
+
 def test_spares_can_be_turned_off():
     _, sitting = begin(spares=0)
     time.sleep(0.3)
