@@ -136,3 +136,59 @@ test "the stamp changes whenever one of the lesson's names reads differently" {
 
   expect (Stamp.of("cafe") == stamp) == (readings() == before)
 }
+
+table Place | path: Str {
+  lesson    | "cafe"
+  saves     | "cafe/saves"
+  words     | "words"
+  verbs     | "words/verbs"
+  sounds    | "sounds"
+  pictures  | "pictures"
+}
+
+fn Place.folder(self) -> Path { system.any_path(@path) }
+
+// The places that can be reached from the lesson, by going into folders and along these links.
+fn reachable(links: [(Place, Place)]) -> Set<Place> {
+  ways: List<(Place, Place)> = [(:lesson, :saves), (:words, :verbs)]
+  var found = Set.of([Place.lesson])
+  for _ in Place.all {
+    for (from, to) in ways + links {
+      if found.has(from) { found.add(to) }
+    }
+  }
+
+  found
+}
+
+test "the stamp changes with just the edits that the lesson leads to, however its links run" (
+  links: List<(Place, Place)>,
+  edited: Place,
+) {
+  for place in Place.all {
+    io.make_folders(place.folder())
+    io.save("{place.folder()}/card", "old")
+  }
+
+  for number, (from, to) in links {
+    folder = io.Folder.open_to_edit(from.folder())
+    expect FileControl.any_link_in(io.real_path(to.folder()), folder.handle, "link{number}")
+      is :done
+  }
+
+  before = Stamp.of("cafe")
+  _ = tasks.sleep(1s)
+  card: Path = "{edited.folder()}/card"
+  match each(0..5) {
+    0 => io.append_lines(card, "new\n")
+    1 => io.save(card, "new")
+    2 => io.remove(card)
+    3 => io.save("{edited.folder()}/draft", "new")
+    else => {
+      io.save("{edited.folder()}/draft", "for a moment")
+      io.remove("{edited.folder()}/draft")
+    }
+  }
+
+  expect (Stamp.of("cafe") != before) == reachable(links).has(edited)
+}
