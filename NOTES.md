@@ -1,14 +1,14 @@
 # Notes
 
 ## Open questions
-- Should an edit inside a linked folder, or to a player that's installed elsewhere, retire the spares? It doesn't, so the next `:back` may hand over a copy that read the old files. Listing every linked folder would slow each `:back`, and `"spares": 0` avoids the problem.
+None.
 
 ## Rules that must always hold
 1. I get control at an earlier point only if every replayed reply matched the recorded one, apart from the text that I declared variable. If one didn't, I stay where I was.
 2. Going back never deletes or changes a branch, and nor does anything else that I do.
 3. Files that the player changes along one branch never affect another branch, or my lesson.
 4. A check says that a branch holds only if a fresh copy of the lesson has just told all of it again.
-5. A spare copy only saves time. It's checked like a fresh one, and I never get one from before I edited the lesson.
+5. A spare copy only saves time. It's checked like a fresh one, and I never get one from before an edit to anything that my lesson's folder leads to.
 6. A reply doesn't end until the player is listening for an answer, has ended, or has passed a limit.
 7. `check` never passes while a branch's answers can't all be given, unless I said that I meant it for that branch.
 
@@ -17,7 +17,7 @@
 - An answer that gets a matching reply leads to the existing point. A different reply, or a different opening, makes a new one.
 - A branch counts as retaken if one that holds was given all of its answers. But a branch that ends with a code other than 0, a signal or a limit only retakes one that had the same answers and ending, or one whose answers it took before it asked for more.
 - A branch may have several consents from `:retake POINT anyway`, and each goes on counting. None can be withdrawn. If I play on from its point, the longer branch has none. A retake that stops because the lesson can't be read or run saves none.
-- An edit, even to takeback.json, takes effect at the next `:back`, `:go`, `:retake` or `:check`. Until then the live copy keeps its files. An edit to anything in the lesson's folder, or to a file that a link there leads to, retires the spares, even if it has been undone, as long as it leaves a new change time on a file or a folder. An edit to any other file doesn't, even in a linked folder.
+- An edit, even to takeback.json, takes effect at the next `:back`, `:go`, `:retake` or `:check`. Until then the live copy keeps its files. An edit to anything that can be reached from the lesson's folder, by going into folders and along links, retires the spares. So does one that has been undone, as long as it leaves a new change time on a file or a folder that can be reached. An edit to any other file doesn't.
 - Spares are parked at the point before the current one, then at the nearest forks above it, and then at the other points above it. One that prints or ends while it's parked is dropped.
 - What the player prints while it's waiting is shown at once and recorded as the start of its next reply, with a warning that the turn may not replay.
 - The processes that a player leaves behind when it exits have `quiet_ms` to finish, and are then killed. What they print is part of its last reply. So that they last that long, a player starts with SIGHUP ignored, as under nohup.

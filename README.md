@@ -69,7 +69,9 @@ A lesson is a folder with a takeback.json in it. Its attempts are saved beside t
 
 **Several copies run at once.** Even with no spares, your copy stays until the one that replaces it has been checked. So a player that needs something to itself, such as a fixed network port, can be checked by `takeback check`, but can't go back while it's running. A `:retake` would record the new copy's complaint as a branch.
 
-**Spares** don't expire, so a player that times its answers counts the time that one was parked. Nor is an edit noticed in a player that's installed elsewhere. Set `"spares": 0` for a lesson that times its answers, or while you're editing such a player.
+**Spares** are retired by an edit to any file that can be reached through the lesson's folder, even in a linked one. So that looking for edits is quick, a lesson only has spares while the outside folders that its links lead to can all be listed, and hold at most 5,000 names in all. A folder counts once, so a link that loops does no harm.
+
+Spares don't expire, so a player that times its answers counts the time that one was parked. Nor is an edit noticed in a player that's installed elsewhere. Set `"spares": 0` for a lesson that times its answers, or while you're editing such a player.
 
 **Variable text.** A pattern is fixed text with holes, and matches anywhere in a line. `{digits}` stands for digits, `{word}` for anything but a space, and `{text}` for anything. A hole stops as soon as the rest of the pattern fits, or takes all that it can if it comes last. So for "took 1.25s.", write `took {word}s.`, since `took {word}.` would stop at the first dot. Write `{{` for a brace. Everything else has to match byte for byte, including colors and how the player ended.
 
@@ -97,8 +99,8 @@ The proofs cover calls that return, so they don't rule out a hang or a panic. Th
 - Only tested: that `:retake` gives the point's answers, the wording of the report, and that `check` exits with 2 only when it can't do its job.
 
 **Spares**
-- Proved: you never get a spare that was seen to print or end unasked, and it's looked at once more when you ask for it. `:back` and `:go` look for an edit first, and you never get a spare from before one that was found.
-- Only tested: that an edit is found, which goes by the files' change times, where spares are parked, and that they're used at all.
+- Proved: you never get a spare that was seen to print or end unasked, and it's looked at once more when you ask for it. `:back` and `:go` look for an edit first, and you never get a spare from before one that was found. If the look had to give up, the number of spares is set to 0, and that counts as an edit.
+- Only tested: that an edit is found, which goes by the files' change times, when the look gives up, where spares are parked, and that they're used at all.
 
 **The tree**
 - Proved: nothing in a session removes or changes a point, and each reply is recorded below the point where its answer was given. The journal is synced, with a line for each new point and consent, before the next line is read. Opening it cuts off no whole line, and nothing at all if it's damaged.

@@ -7,13 +7,16 @@ import ./journal
 import ./links
 import ./trouble { Trouble }
 
+// Each :back looks at this many names in linked folders at most. README.md gives the number.
+const max_linked_names = 5000
+
 // This uses the time of the last change to an inode, which unlike the time of modification can't be
 // put back.
 data Version { inode: Int, changed: system.FileTime }
 
-// Two stamps differ if anything in the lesson changed between them, or what one of its links leads
-// to did. The folder's own time is the only trace of a file that was added to it and then removed.
-pub type Stamp { folder: Version?, entries: List<(Text, Version?)>, link_ends: List<Version?> }
+// Two stamps differ if anything in the lesson changed between them, or anything that its links lead
+// to did. A folder's own time is the only trace of a file that was added to it and then removed.
+pub type Stamp { folder: Version?, entries: List<(Text, Version?)>, linked: List<Version?> }
 
 pub Stamp is Equal
 
@@ -24,22 +27,87 @@ fn list(lesson: Path) -> List<io.WalkEntry> {
   entries
 }
 
-fn version_of(path: Path, follow: Bool) -> Version? {
-  found = try file_details.metadata(path, follow)
-  Version { inode: found.inode, changed: found.changed }
+fn Version.of(found: unix.Metadata?) -> Version? {
+  found.map(file => Version { inode: file.inode, changed: file.changed })
 }
 
-pub fn Stamp.of(lesson: Path) -> Stamp {
-  folder = version_of(lesson, follow: true)
-  listed = list(lesson)
-  entries = listed.map(entry => (entry.name, version_of(entry.path, follow: false)))
-  link_ends = listed.filter(entry => entry.stat.kind is :link).map(link => {
-    version_of(link.path.any_links(), follow: true) catch e {
-      if links.is_dead_end(e) { none } else { fail e }
-    }
-  })
+// Returns none if there's nothing at the link's end.
+fn end_of(link: Path) -> unix.Metadata? {
+  file_details.metadata(link.any_links(), follow: true) catch e {
+    if links.is_dead_end(e) { none } else { fail e }
+  }
+}
 
-  Stamp { folder, entries, link_ends }
+// A walk through all that a lesson's links lead to, which enters no folder twice.
+type Survey {
+  names_left: Int,
+  known_folders: Set<(Int, Int)>,  // by device and inode
+  unlisted: List<Path> = [],
+  versions: List<Version?> = [],
+}
+
+fn Survey.note(edit self, path: Path, found: unix.Metadata?) {
+  @versions.push(Version.of(found))
+  if found is some(file) and file.kind is :folder {
+    if @known_folders.add((file.device, file.inode)) { @unlisted.push(path.any_links()) }
+  }
+}
+
+// This reads a batch at a time, so that it can give up early on a huge folder.
+fn Survey.read_names(edit self, path: Path) -> List<Text> {
+  folder = io.Folder.open_to_read(path)
+  var names = List<Text>()
+  loop {
+    batch = match FileInfo.read_names(folder.handle, start: names.is_empty()) {
+      :ok(entries) => entries
+      :failed(reason) => fail io.error(path, reason)
+    }
+
+    if batch.is_empty() { return names.sorted() }
+
+    @names_left -= batch.size
+    if @names_left < 0 { fail io.error(path, :too_large) }
+    names.append(batch.map(entry => system.decode_file_name(entry.name)))
+  }
+}
+
+fn Survey.list_folders(edit self) {
+  while @unlisted.pop() is some(next) {
+    // The system only follows so many links in one path.
+    folder = system.any_path(io.real_path(next))
+    for name in @read_names(folder) {
+      path: Path = "{folder}/{name}"
+      found = file_details.metadata(path, follow: false)
+      @note(path, if found?.kind is some(:link) { end_of(path) } else { found })
+    }
+  }
+}
+
+// Returns none if the folders outside the lesson that its links lead to can't all be read, or have
+// more than `max_names` in them. An edit may then go unnoticed.
+pub fn Stamp.of(lesson: Path, max_names: Size = max_linked_names) -> Stamp? {
+  top = file_details.metadata(lesson, follow: true) else fail io.error(lesson, :missing)
+  listed = list(lesson)
+  entries =
+    listed.map(entry => (entry.name, Version.of(file_details.metadata(entry.path, follow: false))))
+
+  var survey = Survey { names_left: max_names, known_folders: Set.of([(top.device, top.inode)]) }
+  for entry in listed {
+    if entry.stat.kind is :folder {
+      survey.known_folders.add((entry.stat.device, entry.stat.inode))
+    }
+  }
+
+  for entry in listed {
+    if entry.stat.kind is :link { survey.note(entry.path, end_of(entry.path)) }
+  }
+
+  survey.list_folders() catch e {
+    if e.reason is :canceled { fail e }
+    return none
+  }
+
+  Stamp { folder: Version.of(top), entries, linked: survey.versions }
 }
 
 fn place_in(folder: Path, name: Str) -> Path {

@@ -190,5 +190,22 @@ test "the stamp changes with just the edits that the lesson leads to, however it
     }
   }
 
-  expect (Stamp.of("cafe") != before) == reachable(links).has(edited)
+  expect before is not none and (Stamp.of("cafe") != before) == reachable(links).has(edited)
+}
+
+test "each name in a linked folder counts once against the limit, and the lesson's own don't" {
+  make_link("saves", "inward")
+  make_link("../words/french", "file")
+  expect Stamp.of("cafe", max_names: 0) is not none
+
+  io.make_folders("words/verbs")
+  io.save("words/verbs/aller", "")
+  for name in ["shared", "again"] { make_link("../words", name) }
+  expect Stamp.of("cafe", max_names: 3) is not none and Stamp.of("cafe", max_names: 2) is none
+}
+
+test "a lesson has no stamp if a linked folder can't be listed" {
+  make_link("../words", "shared")
+  Fs.denied = ["words/french"]
+  expect Stamp.of("cafe") is none
 }

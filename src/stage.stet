@@ -75,12 +75,15 @@ fn Stage.start_copy(edit self) -> CopyId {
 }
 
 fn Stage.reload_lesson(edit self) -> Edition {
-  // An edition's number is only given again if the lesson has the stamp that it had then.
+  // An edition's number is only given again if the lesson has the stamp that it had then. One
+  // that has no stamp gets no spares.
   claim if succeeds {
     last Stamp.of(old @lesson) returned stamp
       and @stamp == stamp
       and result.number == @edition_number
-      and @edition_number == old @edition_number + if old @stamp == stamp { 0 } else { 1 }
+      and @edition_number
+        == old @edition_number + if stamp is not none and old @stamp == stamp { 0 } else { 1 }
+      and result.spare_count == if stamp is none { 0 } else { @settings.spare_count }
   } else {
     @stamp == old @stamp and @edition_number == old @edition_number
   }
@@ -89,12 +92,12 @@ fn Stage.reload_lesson(edit self) -> Edition {
   // one.
   stamp = Stamp.of(@lesson)
   @settings = Settings.read(@lesson)
-  if @stamp != stamp { @edition_number += 1 }
+  if stamp is none or @stamp != stamp { @edition_number += 1 }
   @stamp = stamp
   Edition {
     number: @edition_number,
     patterns: @settings.patterns,
-    spare_count: @settings.spare_count,
+    spare_count: if stamp is none { 0 } else { @settings.spare_count },
   }
 }
 

@@ -15,8 +15,10 @@ def pid_in(output):
     return int(output.split("pid ")[1].split()[0])
 
 
-def begin(**settings):
+def begin(links={}, **settings):
     folder = lesson(PLAYER, variable=["pid {digits}"], **settings)
+    for name, target in links.items():
+        os.symlink(target, f"{folder}/{name}")
     sitting = Sitting(folder)
     sitting.read_until("> ")
     for answer in "abcd":
@@ -88,10 +90,74 @@ def test_an_edit_in_a_linked_folder_retires_the_spares():
     sitting.quit()
 
 
+def goes_back_to_a_spare(sitting, points):
+    running = park(sitting, points)
+    return pid_in(sitting.type(":back", until="> ")) in running
+
+
+def test_links_that_loop_or_lead_nowhere_cost_no_spares():
+    words = lesson("")
+    for name, target in {"again": ".", "knot": "knot", "later": "nothing", "caf\udce9": "player"}.items():
+        os.symlink(target, f"{words}/{name}")
+    os.mkdir(f"{words}/th\udce9")
+    write(words, "th\udce9/q", "old")
+    _, sitting = begin({"words": words, "here": ".", "knot": "knot"}, spares=1)
+    assert goes_back_to_a_spare(sitting, [3])
+
+    park(sitting, [2])
+    write(words, "th\udce9/q", "new")
+    assert not goes_back_to_a_spare(sitting, [2])
+    sitting.quit()
+
+
+def test_an_edit_is_noticed_behind_more_links_than_a_path_may_have():
+    folders = [lesson("") for _ in range(50)]
+    for folder, following in zip(folders, folders[1:]):
+        os.symlink(following, f"{folder}/next")
+    _, sitting = begin({"next": folders[0]}, spares=1)
+    park(sitting, [3])
+    write(folders[-1], "player", "new")
+    assert not goes_back_to_a_spare(sitting, [3])
+    sitting.quit()
+
+
+def has_no_spares(sitting):
+    time.sleep(0.3)
+    return len(park(sitting, [])) == 1
+
+
+def test_a_lesson_has_no_spares_while_its_links_lead_to_too_many_names():
+    words = tempfile.mkdtemp(dir=os.getcwd())
+    for number in range(5000):
+        write(words, str(number), "")
+    _, sitting = begin({"words": words}, spares=1)
+    assert goes_back_to_a_spare(sitting, [3])
+
+    park(sitting, [2])
+    write(words, "one more", "")
+    assert not goes_back_to_a_spare(sitting, [2])
+    assert has_no_spares(sitting)
+
+    os.remove(f"{words}/one more")
+    sitting.type(":back", until="has a> ")
+    assert goes_back_to_a_spare(sitting, [0])
+    sitting.quit()
+
+
+def test_a_link_to_the_whole_disk_or_to_an_unlistable_folder_means_no_spares():
+    closed = lesson("")
+    os.chmod(closed, 0o100)
+    for target in ["/", closed]:
+        _, sitting = begin({"far": target})
+        assert has_no_spares(sitting)
+        sitting.type(":back", until="has abc> ")
+        sitting.quit()
+    os.chmod(closed, 0o700)
+
+
 def test_spares_can_be_turned_off():
     _, sitting = begin(spares=0)
-    time.sleep(0.3)
-    same(len(park(sitting, [])), 1)
+    assert has_no_spares(sitting)
     sitting.quit()
 
 
