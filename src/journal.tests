@@ -119,3 +119,13 @@ test "nor do they lose a consent whose save had returned, or keep one without it
   expect (found.consents == tree.consents and found.points == tree.points)
     or (found.consents.is_empty() and not is_saved)
 }
+
+test "nor do they damage the journal while several points are being saved, as after a retake" {
+  io.make_folders("cafe")
+  simulate(() => {
+    save(cafe()) catch _ {}  // It may fail, but the rule still has to hold.
+  })
+
+  Disk.restart(Sim.below(9))
+  expect cafe().points.starts_with(read_tree("cafe").points)
+}
