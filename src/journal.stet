@@ -130,6 +130,9 @@ pub fn Journal.catch_up(edit self, tree: Tree) {
       and after io.Appender.add returned _ { io.Appender.sync returned _ }
   }
 
+  // Only one line is ever unsynced, so a power cut can't keep one and lose another before it.
+  claim before io.Appender.add(_, _) { io.Appender.add.calls.size == io.Appender.sync.calls.size }
+
   if @saved_points != tree.points.size {
     for number in @saved_points..tree.points.size { @log.add(encode(number, tree.points[number])) }
     @log.sync()
