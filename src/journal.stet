@@ -133,18 +133,15 @@ pub fn Journal.catch_up(edit self, tree: Tree) {
   // Only one line is ever unsynced, so a power cut can't keep one and lose another before it.
   claim before io.Appender.add(_, _) { io.Appender.add.calls.size == io.Appender.sync.calls.size }
 
-  if @saved_points != tree.points.size {
-    for number in @saved_points..tree.points.size { @log.add(encode(number, tree.points[number])) }
-    @log.sync()
-    @saved_points = tree.points.size
-  }
+  for number in @saved_points..tree.points.size { @save_line(encode(number, tree.points[number])) }
+  for at in @saved_consents..tree.consents.size { @save_line(encode_consent(tree.consents[at])) }
+  @saved_points = tree.points.size
+  @saved_consents = tree.consents.size
+}
 
-  // These wait for the points to be synced, or a power cut could keep one and lose its retake.
-  if @saved_consents != tree.consents.size {
-    for at in @saved_consents..tree.consents.size { @log.add(encode_consent(tree.consents[at])) }
-    @log.sync()
-    @saved_consents = tree.consents.size
-  }
+fn Journal.save_line(edit self, line: Str) {
+  @log.add(line)
+  @log.sync()
 }
 
 spec fn Journal.has_saved(self, tree: Tree) -> Bool {
