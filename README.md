@@ -69,7 +69,7 @@ A lesson is a folder with a takeback.json in it. Its attempts are saved beside t
 
 **Several copies run at once.** Even with no spares, your copy stays until the one that replaces it has been checked. So a player that needs something to itself, such as a fixed network port, can be checked by `takeback check`, but can't go back while it's running. A `:retake` would record the new copy's complaint as a branch.
 
-**Spares** are retired by an edit to any file that can be reached through the lesson's folder, even in a linked one. So that looking for edits is quick, a lesson only has spares while the outside folders that its links lead to can all be listed, and hold at most 5,000 names in all. A folder counts once, so a link that loops does no harm.
+**Spares** are retired by an edit to any file that can be reached through the lesson's folder, even in a linked one. So that looking for edits is quick, a lesson only has spares while the outside folders that its links lead to can all be listed, and hold at most 5,000 names in all. That includes their subfolders, and those that they link to. A folder counts once, so a link that loops does no harm. An edit that you've undone is missed if it leaves no trace on what can be reached, as when you point an outside link elsewhere and then back.
 
 Spares don't expire, so a player that times its answers counts the time that one was parked. Nor is an edit noticed in a player that's installed elsewhere. Set `"spares": 0` for a lesson that times its answers, or while you're editing such a player.
 
