@@ -1,5 +1,6 @@
 // The play command's loop, which reads the designer's lines and acts on them.
 import tasks
+import ./difference { difference }
 import ./journal { Journal }
 import ./outline
 import ./report
@@ -83,7 +84,7 @@ fn earlier_point(session: Session, steps: Size) -> Size {
 fn go(edit session: Session, edit screen: Screen, point: Size) {
   if session.go(point) is some(found) {
     screen.say("the lesson diverges at {report.name_point(session.tree, found.point)}")
-    screen.show(report.difference(session.tree, found, session.edition.patterns))
+    screen.show(difference(session.tree, found, session.edition.patterns))
     screen.say("you're still at point {session.point}; :retake {point} records what it says now")
     return
   }

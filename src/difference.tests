@@ -1,0 +1,49 @@
+import ./samples { cafe, turn }
+import ./story { Reply, Turn }
+import ./tree { Point }
+
+test "a difference shows the changed lines, but not the variable ones" {
+  found = Divergence { point: 1, heard: turn("tea", "tea\nMilk or honey?\n\u{1b}[1m> ") }
+  expect difference(cafe(), found, [Pattern.parse("or \{word}")])
+    == "    Milk or \{word}\n  - > \n  + <1b>[1m> \n"
+}
+
+fn difference_between(recorded: List<u8>, heard: List<u8>) -> Text {
+  var tree = Tree.new()
+  tree.add(Point { parent: none, turn: opening(recorded) })
+  difference(tree, Divergence { point: 0, heard: opening(heard) }, [])
+}
+
+fn opening(text: List<u8>) -> Turn { Turn { answer: none, reply: Reply { text, ending: :asks } } }
+
+test "a change to a byte that isn't UTF-8, or to the last line break, can be seen" {
+  expect difference_between(['t', 'h', 0xe9], ['t', 'h', 0xe8]) == "  - th<e9>\n  + th<e8>\n"
+  expect difference_between(['a', '\n'], ['a'])
+    == "  - a\n  + a\n  - [a line break at the end]\n  + [no line break at the end]\n"
+}
+
+fn marked_lines(shown: Str, mark: Str) -> List<Text> {
+  shown.lines().filter_map(line => "{try line.strip_prefix("  {mark} ")}")
+}
+
+test "any byte that's changed, added or lost makes the old and the new lines differ" (
+  text: List<u8>,
+  byte: u8,
+) {
+  for at in 0..=text.size {
+    var longer = copy text, changed = copy text
+    longer.insert(at, byte)
+    if at < text.size { changed[at] = byte }
+    for other in [longer, changed].filter(edited => edited != text) {
+      for shown in [difference_between(text, other), difference_between(other, text)] {
+        expect marked_lines(shown, "-") != marked_lines(shown, "+")
+      }
+    }
+  }
+}
+
+test "a different ending is shown" {
+  found = Divergence { point: 2, heard: turn("milk", "milk\nHere you are.\n", :exited(1)) }
+  expect difference(cafe(), found, [])
+    == "  - [the player finished]\n  + [the player exited with code 1]\n"
+}
