@@ -165,3 +165,11 @@ pub fn find_retakes(tree: Tree, findings: [Finding]) -> Map<Size, Size> {
 
   retakes
 }
+
+// Returns the branches that diverge and haven't been retaken.
+pub fn diverging_tips(tree: Tree, findings: [Finding]) -> List<Size> {
+  retakes = find_retakes(tree, findings)
+  findings
+    .filter(finding => finding.divergence is not none and not retakes.has(finding.tip))
+    .map(finding => finding.tip)
+}

@@ -1,25 +1,9 @@
-import ./fake_players { FakePlayers }
+import ./fake_players { FakePlayers, record }
 import ./players { Players }
 import ./samples { cafe, turn }
-import ./session { Session }
 import ./tree { Consent, Point }
 
 with Players = FakePlayers {}
-
-// Plays each branch in a sitting of its own.
-fn record(branches: [Str], take tree: Tree = Tree.new()) -> Tree {
-  for branch in branches {
-    var session = Session.open(tree, _ => {})
-    for answer in branch.words() {
-      session.answer(answer, _ => {})
-    }
-
-    session.live.stop()
-    tree = session.tree
-  }
-
-  tree
-}
 
 fn diverging_points(tree: Tree) -> List<Size?> {
   check_branches(tree, []).map(finding => finding.divergence?.point)

@@ -49,3 +49,8 @@ pub fn difference(tree: Tree, found: Divergence, patterns: [Pattern]) -> Text {
 
   lines
 }
+
+// Returns a difference's - and + lines, without the unchanged ones around them.
+pub fn marked_lines(shown: Str) -> Text {
+  shown.lines().filter(line => not line.starts_with("   ")).map(line => "{line}\n").join("")
+}

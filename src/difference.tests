@@ -22,7 +22,7 @@ test "a change to a byte that isn't UTF-8, or to the last line break, can be see
     == "  - a\n  + a\n  - [a line break at the end]\n  + [no line break at the end]\n"
 }
 
-fn marked_lines(shown: Str, mark: Str) -> List<Text> {
+fn lines_with(shown: Str, mark: Str) -> List<Text> {
   shown.lines().filter_map(line => "{try line.strip_prefix("  {mark} ")}")
 }
 
@@ -36,7 +36,7 @@ test "any byte that's changed, added or lost makes the old and the new lines dif
     if at < text.size { changed[at] = byte }
     for other in [longer, changed].filter(edited => edited != text) {
       for shown in [difference_between(text, other), difference_between(other, text)] {
-        expect marked_lines(shown, "-") != marked_lines(shown, "+")
+        expect lines_with(shown, "-") != lines_with(shown, "+")
       }
     }
   }
@@ -46,4 +46,15 @@ test "a different ending is shown" {
   found = Divergence { point: 2, heard: turn("milk", "milk\nHere you are.\n", :exited(1)) }
   expect difference(cafe(), found, [])
     == "  - [the player finished]\n  + [the player exited with code 1]\n"
+}
+
+test "the marked lines are all of the - and + lines, and no others" {
+  found = Divergence { point: 1, heard: turn("tea", "tea\n- Honey?\n> ", :exited(0)) }
+  expect marked_lines(difference(cafe(), found, [])) == """
+      - Milk or lemon?
+      + - Honey?
+      - [the player asked for an answer]
+      + [the player finished]
+
+    """
 }

@@ -1,11 +1,14 @@
 // A stand-in for a lesson, for the tests of everything above the port Players.
 import ./players { CopyId, Edition, News, Players }
-import ./story { Answer, Reply }
+import ./session { Session }
+import ./story { Answer, Ending, Reply }
+import ./tree { Tree }
 import ./trouble { Trouble }
 import ./variable { Pattern }
 
 pub data FakeCopy {
   script: Map<Text, Text>,
+  endings: Map<Text, Ending>,
   answers: List<Text> = [],
   is_replying: Bool = true,
   unprompted: Text = "",   // what it prints at its next poll, while it's waiting
@@ -14,9 +17,10 @@ pub data FakeCopy {
 
 // A copy says which answers it has had, as in "after a b>", and exits after the answer "bye".
 // `script` has other replies, by the answers that lead to them. Each copy gets it as it starts.
-// A # in one stands for the number of the copy.
+// A # in one stands for the number of the copy. `endings` has other endings, in the same way.
 pub data FakePlayers {
   script: Map<Text, Text> = Map(),
+  endings: Map<Text, Ending> = Map(),
   patterns: List<Pattern> = [],
   spare_count: Size = 0,
   edit_count: Int = 0,
@@ -47,7 +51,7 @@ pub FakePlayers is Players {
     if @should_fail() { return :failed(broken) }
 
     @started_count += 1
-    @running[CopyId(@started_count)] = FakeCopy { script: @script }
+    @running[CopyId(@started_count)] = FakeCopy { script: @script, endings: @endings }
     :started(CopyId(@started_count))
   }
 
@@ -72,7 +76,8 @@ pub FakePlayers is Players {
     fake.is_replying = false
     answers = fake.answers.join(" ")
     text = (fake.script.get(answers) else "after {answers}>").replace("#", "{Int(id)}").into_bytes()
-    reply = Reply { text, ending: if fake.answers.last() == "bye" { :exited(0) } else { :asks } }
+    usual: Ending = if fake.answers.last() == "bye" { :exited(0) } else { :asks }
+    reply = Reply { text, ending: fake.endings.get(answers) else usual }
     :heard(News { text, reply })
   }
 
@@ -80,4 +85,19 @@ pub FakePlayers is Players {
     _ = @running.swap_remove(id) else panic("a copy was stopped twice")
     :stopped
   }
+}
+
+// Plays each branch in a sitting of its own.
+pub fn record(branches: [Str], take tree: Tree = Tree.new()) -> Tree {
+  for branch in branches {
+    var session = Session.open(tree, _ => {})
+    for answer in branch.words() {
+      session.answer(answer, _ => {})
+    }
+
+    session.live.stop()
+    tree = session.tree
+  }
+
+  tree
 }
