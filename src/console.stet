@@ -112,6 +112,11 @@ fn show_check(edit session: Session, edit screen: Screen) {
   screen.show(report.of_check(session.tree, findings, session.edition.patterns).text)
 }
 
+fn show_diff(edit session: Session, edit screen: Screen) {
+  rehearsals = session.rehearse_diverging()
+  screen.show(report.of_diff(session.tree, rehearsals))
+}
+
 // The point that a request asks to be taken to, if there is one.
 spec fn destination(session: Session, wanted: Request) -> Int? {
   match wanted {
@@ -143,6 +148,7 @@ fn act(edit session: Session, edit screen: Screen, wanted: Request) {
     :retake_anyway(point) =>
       retake(edit session, edit screen, existing_tip(session, point), is_meant: true)
     :check => show_check(edit session, edit screen)
+    :diff => show_diff(edit session, edit screen)
     :spares => screen.say("spare copies are parked at points {session.spares.parked_points()}")
     :tree => screen.show(outline.draw(session.tree, session.point))
     :help => screen.show(request.help)

@@ -3,6 +3,7 @@ import cli
 import io
 import sockets
 import system
+import ./changes
 import ./check
 import ./console
 import ./journal { Journal }
@@ -12,12 +13,14 @@ import ./players { Players }
 import ./report
 import ./settings { Settings }
 import ./stage { with_stage }
+import ./tree { Tree }
 import ./trouble { Interrupted, Trouble }
 
 // Adds undo and branching to a console lesson. LESSON is a folder with a takeback.json in it.
 type Command =
   | play(lesson: cli.File)   // play the lesson, and record every attempt
   | check(lesson: cli.File)  // show which branches still hold, and where the others diverge
+  | diff(lesson: cli.File)   // show every change on the branches that diverge
   | tree(lesson: cli.File)   // print every attempt so far
 
 Command is cli.Cli
@@ -33,6 +36,12 @@ fn play(lesson: Path) -> u8 {
   })
 
   0
+}
+
+fn read_attempts(lesson: Path) -> Tree {
+  tree = journal.read_tree(lesson)
+  if tree.tips().is_empty() { fail Trouble { message: "there are no attempts to check" } }
+  tree
 }
 
 fn check_lesson(lesson: Path) -> u8 {
@@ -57,9 +66,7 @@ fn check_lesson(lesson: Path) -> u8 {
   }
 
   settings = Settings.read(lesson)
-  tree = journal.read_tree(lesson)
-  if tree.tips().is_empty() { fail Trouble { message: "there are no attempts to check" } }
-
+  tree = read_attempts(lesson)
   findings = with_stage(lesson, settings, (edit stage) => with Players = edit stage {
     check.check_branches(tree, settings.patterns)
   })
@@ -67,6 +74,17 @@ fn check_lesson(lesson: Path) -> u8 {
   outcome = report.of_check(tree, findings, settings.patterns)
   io.write_stdout(outcome.text)
   if outcome.has_passed { 0 } else { divergence_code }
+}
+
+fn diff_lesson(lesson: Path) -> u8 {
+  settings = Settings.read(lesson)
+  tree = read_attempts(lesson)
+  rehearsals = with_stage(lesson, settings, (edit stage) => with Players = edit stage {
+    changes.rehearse_diverging(tree, settings.patterns)
+  })
+
+  io.write_stdout(report.of_diff(tree, rehearsals))
+  if rehearsals.all(rehearsal => rehearsal.changes.is_empty()) { 0 } else { divergence_code }
 }
 
 fn print_tree(lesson: Path) -> u8 {
@@ -80,6 +98,7 @@ fn run(command: Command) -> u8 {
   match command {
     :play(lesson) => play(lesson.path())
     :check(lesson) => check_lesson(lesson.path())
+    :diff(lesson) => diff_lesson(lesson.path())
     :tree(lesson) => print_tree(lesson.path())
   } catch e {
     match e {

@@ -1,5 +1,6 @@
-// Words a divergence, or a check of every branch, for the designer.
+// Words what has been found about the branches, for the designer.
 import json
+import ./changes { Rehearsal }
 import ./check { Finding }
 import ./difference { difference }
 import ./outline
@@ -72,4 +73,20 @@ pub fn of_check(tree: Tree, findings: [Finding], patterns: [Pattern]) -> CheckRe
   text.add("{holding} holding, {diverging} diverging, {retakes.size} retaken\n")
   has_passed = findings.all(finding => finding.divergence is none or retakes.has(finding.tip))
   CheckReport { text, has_passed }
+}
+
+pub fn of_diff(tree: Tree, rehearsals: [Rehearsal]) -> Text {
+  changed = changes.by_point(rehearsals)
+  var text = "", first_with = Map<Text, Size>()
+  for change in changed {
+    text.add(name_point(tree, change.point))
+    if first_with.get(change.marked_lines) is some(first) {
+      text.add(": as point {first}\n")
+    } else {
+      text.add("\n{change.difference}")
+      first_with[change.marked_lines] = change.point
+    }
+  }
+
+  "{text}{changed.size} changed, {changes.unreached_count(tree, rehearsals)} not reached\n"
 }

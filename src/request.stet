@@ -9,6 +9,7 @@ pub type Request =
   | retake(point: Size?)
   | retake_anyway(point: Size)
   | check
+  | diff
   | spares
   | tree
   | help
@@ -20,6 +21,7 @@ pub const help = """
     :go POINT        go to a point, on any branch
     :tree            list every point
     :check           show which branches still hold
+    :diff            show every change on the branches that diverge
     :retake [POINT]  give a point's answers to the edited lesson, and record what it says now
     :retake POINT anyway
                      do that for the end of a branch, and accept what happens in its place
@@ -54,6 +56,7 @@ pub fn parse(bytes: [u8]) -> Request {
     ["retake", point] => :retake(parse_number(point))
     ["retake", point, "anyway"] => :retake_anyway(parse_number(point))
     ["check"] => :check
+    ["diff"] => :diff
     ["spares"] => :spares
     ["tree"] => :tree
     ["help"] => :help

@@ -1,4 +1,5 @@
 // A designer's sitting: the tree, the point that they're at, and the copy that takes their answers.
+import ./changes { Rehearsal }
 import ./check { Finding }
 import ./players { Edition, Players, has_met_trouble, has_replied }
 import ./replay { Divergence, has_seen_divergence, replay, retells }
@@ -174,6 +175,11 @@ pub fn Session.check_branches(edit self) -> List<Finding> {
 
   @refresh()
   check.check_branches(@tree, @edition.patterns)
+}
+
+pub fn Session.rehearse_diverging(edit self) -> List<Rehearsal> {
+  @refresh()
+  changes.rehearse_diverging(@tree, @edition.patterns)
 }
 
 // Returns what the live copy has printed while it was waiting for an answer.

@@ -47,6 +47,10 @@ def play(folder, *lines):
     return run("play", folder, lines=lines).removeprefix(GREETING)
 
 
+def attempts(folder):
+    return open(f"{folder}/.takeback/attempts.jsonl").read()
+
+
 def same(actual, expected):
     assert actual == expected, f"expected:\n{expected!r}\nbut got:\n{actual!r}"
 

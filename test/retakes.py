@@ -49,10 +49,6 @@ def test_an_early_exit_by_mistake_hides_no_branch():
         )
 
 
-def attempts(folder):
-    return open(f"{folder}/.takeback/attempts.jsonl").read()
-
-
 def test_a_change_that_was_meant_passes_branch_by_branch():
     folder = tea_lesson()
     write(folder, "player", TEA + "exit 0\n")
