@@ -1,4 +1,4 @@
-// Finds which branches still hold, by replaying each of them in a fresh copy.
+// Finds which branches still hold, by replaying each one that isn't replaced in a fresh copy.
 import ./players { has_met_trouble }
 import ./replay { Divergence, has_heard_again, has_seen_divergence, replay }
 import ./run { Run }
@@ -36,7 +36,7 @@ fn replay_afresh(tree: Tree, tip: Size, patterns: [Pattern]) -> Divergence? {
 }
 
 pub fn check_branches(tree: Tree, patterns: [Pattern]) -> List<Finding> {
-  claim if succeeds { result.map(finding => finding.tip) == tree.tips() }
+  claim if succeeds { result.map(finding => finding.tip) == tree.standing_tips() }
   claim if fails {
     has_met_trouble()
   } else {
@@ -45,7 +45,7 @@ pub fn check_branches(tree: Tree, patterns: [Pattern]) -> List<Finding> {
 
   // The branches below a point that has diverged needn't be played to find that again.
   var diverged = Map<Size, Divergence>(), findings = List<Finding>()
-  for tip in tree.tips() {
+  for tip in tree.standing_tips() {
     invariant every point, found in diverged {
       found.point == point and has_seen_divergence(tree, found, patterns)
     }

@@ -1,7 +1,7 @@
 import ./fake_players { FakePlayers, record }
 import ./players { Players }
 import ./samples { cafe, turn }
-import ./tree { Consent, Point }
+import ./tree { Consent, Mark, Point }
 
 with Players = FakePlayers {}
 
@@ -27,6 +27,19 @@ test "a branch is retaken once its answers have been played again" {
   Players.script["a"] = "new"
   tree = record(["a b d", "a"], tree)
   expect find_retakes(tree, check_branches(tree, [])) == Map.of_pairs([(2, 6)])
+}
+
+test "a replaced branch isn't played, and retakes nothing" {
+  var tree = record(["a"])
+  Players.script["a"] = "new"
+  tree = record(["a", "b"], tree)
+  expect diverging_tips(tree, check_branches(tree, [])).is_empty()
+
+  tree.add_mark(Mark { tip: 2, replacement: 3 })
+  started_before = Players.started_count
+  findings = check_branches(tree, [])
+  expect findings.map(finding => finding.tip) == [1, 3] and diverging_tips(tree, findings) == [1]
+  expect Players.started_count == started_before + 2
 }
 
 test "a lesson that now finishes sooner doesn't retake a branch, and nor does one that crashes" {

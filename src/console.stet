@@ -204,6 +204,7 @@ pub fn play(edit journal: Journal, take tree: Tree) {
       and last Journal.catch_up(_, saved) returned _
       and saved.points == session.tree.points
       and saved.consents == session.tree.consents
+      and saved.marks == session.tree.marks
   }
 
   var screen = Screen.new(), keyboard = Keyboard {}

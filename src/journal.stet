@@ -1,9 +1,9 @@
-// Saves a lesson's tree in its folder, as one line of JSON for each point and each consent. Lines
+// Saves a lesson's tree in its folder, as one line of JSON for each point, consent and mark. Lines
 // are only added.
 import io
 import json { Json }
 import ./story { Answer, Ending, Reply, Turn }
-import ./tree { Consent, Point, Tree, can_follow }
+import ./tree { Consent, Mark, Point, Tree, can_follow }
 import ./trouble { Trouble }
 
 pub const folder_name = ".takeback"
@@ -18,8 +18,21 @@ data ConsentLine { branch: Size, retaken_anyway_as: Size }
 
 ConsentLine is Json { is_saved = true }
 
+// So does this. `replaced_by` is null if the branch is no longer replaced.
+data MarkLine { marked_branch: Size, replaced_by: Size? }
+
+MarkLine is Json {
+  is_saved = true
+  writes_null = true
+}
+
 // The right to add to a lesson's journal, which one session has at a time.
-pub unique type Journal { log: io.Appender, saved_points: Size, saved_consents: Size }
+pub unique type Journal {
+  log: io.Appender,
+  saved_points: Size,
+  saved_consents: Size,
+  saved_marks: Size,
+}
 
 fn file_of(lesson: Path) -> Path { "{lesson}/.takeback/attempts.jsonl" }
 
@@ -38,6 +51,10 @@ fn encode(number: Size, point: Point) -> Text {
 
 fn encode_consent(consent: Consent) -> Text {
   "{json.encode(ConsentLine { branch: consent.tip, retaken_anyway_as: consent.retake })}\n"
+}
+
+fn encode_mark(mark: Mark) -> Text {
+  "{json.encode(MarkLine { marked_branch: mark.tip, replaced_by: mark.replacement })}\n"
 }
 
 // Returns the size of the whole lines. A crash may have left part of one after them.
@@ -65,9 +82,21 @@ fn add_consent(edit tree: Tree, line: ConsentLine) {
   tree.add_consent(Consent { tip: line.branch, retake: line.retaken_anyway_as })
 }
 
+fn add_mark(edit tree: Tree, line: MarkLine) {
+  mark = Mark { tip: line.marked_branch, replacement: line.replaced_by }
+  if not tree.can_mark(mark) { fail Damage { reason: "its replacement is out of place" } }
+
+  tree.add_mark(mark)
+}
+
 fn add_line(edit tree: Tree, text: [u8]) {
   line = json.decode_saved<Line>(text) catch e {
-    consent = json.decode_saved<ConsentLine>(text) catch _ { fail Damage { reason: "{e}" } }
+    consent = json.decode_saved<ConsentLine>(text) catch _ {
+      mark = json.decode_saved<MarkLine>(text) catch _ { fail Damage { reason: "{e}" } }
+      add_mark(edit tree, mark)
+      return
+    }
+
     add_consent(edit tree, consent)
     return
   }
@@ -116,17 +145,25 @@ pub fn Journal.open(lesson: Path) -> (Journal, Tree) {
   contents = log.file.read_all()
   tree = decode(contents, file_of(lesson))
   log.cut_to(whole_size(contents))
-  (Journal { log, saved_points: tree.points.size, saved_consents: tree.consents.size }, tree)
+  journal = Journal {
+    log,
+    saved_points: tree.points.size,
+    saved_consents: tree.consents.size,
+    saved_marks: tree.marks.size,
+  }
+
+  (journal, tree)
 }
 
-// Saves the points and consents that the tree has gained since the last call, and waits for the
-// disk.
+// Saves all that the tree has gained since the last call, and waits for the disk. The marks go
+// last, so that no branch is replaced by one that a crash could lose.
 pub fn Journal.catch_up(edit self, tree: Tree) {
   spec new_points = tree.points.size - old @saved_points
   spec new_consents = tree.consents.size - old @saved_consents
-  claim if succeeds and new_points >= 0 and new_consents >= 0 {
+  spec new_marks = tree.marks.size - old @saved_marks
+  claim if succeeds and new_points >= 0 and new_consents >= 0 and new_marks >= 0 {
     @has_saved(tree)
-      and io.Appender.add.calls.size == new_points + new_consents
+      and io.Appender.add.calls.size == new_points + new_consents + new_marks
       and after io.Appender.add returned _ { io.Appender.sync returned _ }
   }
 
@@ -135,8 +172,10 @@ pub fn Journal.catch_up(edit self, tree: Tree) {
 
   for number in @saved_points..tree.points.size { @save_line(encode(number, tree.points[number])) }
   for at in @saved_consents..tree.consents.size { @save_line(encode_consent(tree.consents[at])) }
+  for at in @saved_marks..tree.marks.size { @save_line(encode_mark(tree.marks[at])) }
   @saved_points = tree.points.size
   @saved_consents = tree.consents.size
+  @saved_marks = tree.marks.size
 }
 
 fn Journal.save_line(edit self, line: Str) {
@@ -145,5 +184,7 @@ fn Journal.save_line(edit self, line: Str) {
 }
 
 spec fn Journal.has_saved(self, tree: Tree) -> Bool {
-  @saved_points == tree.points.size and @saved_consents == tree.consents.size
+  @saved_points == tree.points.size
+    and @saved_consents == tree.consents.size
+    and @saved_marks == tree.marks.size
 }

@@ -50,6 +50,36 @@ test "a damaged consent is refused, by the number of its line" {
   expect false
 }
 
+test "marks read back as they were saved, among the points" (
+  steps: List<(CafePoint, CafePoint?)?>,
+) {
+  var tree = cafe()
+  for step in steps {
+    match step {
+      some((tip, replacement)) => {
+        mark = Mark { tip, replacement }
+        if tree.can_mark(mark) { tree.add_mark(mark) }
+      }
+      none => tree.add(Point { parent: 4, turn: turn("no", "no\n") })
+    }
+
+    save(tree)
+    found = read_tree("cafe")
+    expect found.points == tree.points and found.marks == tree.marks
+    expect found.standing_tips() == tree.standing_tips()
+  }
+}
+
+test "a mark is refused if its points are missing, or its replacement doesn't stand" {
+  save(cafe())
+  io.append_lines(file_of("cafe"), `{"marked_branch":2,"replaced_by":4}` + "\n")
+  expect read_tree("cafe").standing_tips() == [3, 4]
+
+  (tip, newer) = each((5, 4), (3, 5), (3, 3), (4, 2))
+  io.append_lines(file_of("cafe"), "\{\"marked_branch\":{tip},\"replaced_by\":{newer}}\n")
+  expect read_tree("cafe") fails Trouble { .. }
+}
+
 test "half a line is ignored, and the next session writes over it" {
   var tree = cafe()
   save(tree)
@@ -128,4 +158,25 @@ test "nor do they damage the journal while several points are being saved, as af
 
   Disk.restart(Sim.below(9))
   expect cafe().points.starts_with(read_tree("cafe").points)
+}
+
+test "nor do they leave a branch replaced by one that wasn't saved, or wasn't brought back" {
+  var tree = cafe(), is_saved = false
+  tree.add_mark(Mark { tip: 2, replacement: 3 })
+  save(tree)
+  tree.add(Point { parent: 0, turn: turn("coffee", "coffee\nCream?\n> ") })
+  tree.add_mark(Mark { tip: 2, replacement: none })
+  tree.add_mark(Mark { tip: 3, replacement: 2 })
+  tree.add_mark(Mark { tip: 4, replacement: 5 })
+  simulate(() => {
+    {
+      save(tree)
+      is_saved = true
+    } catch _ {}  // It may fail, but the rule still has to hold.
+  })
+
+  Disk.restart(Sim.below(9))
+  found = read_tree("cafe")
+  expect if is_saved { found.marks == tree.marks } else { tree.marks.starts_with(found.marks) }
+  expect found.marks.size == 1 or found.points == tree.points
 }

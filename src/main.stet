@@ -40,7 +40,7 @@ fn play(lesson: Path) -> u8 {
 
 fn read_attempts(lesson: Path) -> Tree {
   tree = journal.read_tree(lesson)
-  if tree.tips().is_empty() { fail Trouble { message: "there are no attempts to check" } }
+  if tree.standing_tips().is_empty() { fail Trouble { message: "there are no attempts to check" } }
   tree
 }
 

@@ -10,12 +10,23 @@ pub data Point { parent: Size?, turn: Turn }
 // point `retake`.
 pub data Consent { tip: Size, retake: Size }
 
-pub type Tree { pub readonly points: List<Point> = [], pub readonly consents: List<Consent> = [] }
+// The branch that ends at `tip` is replaced by another. With no replacement, it no longer is.
+pub data Mark { tip: Size, replacement: Size? }
+
+pub type Tree {
+  pub readonly points: List<Point> = [],
+  pub readonly consents: List<Consent> = [],
+  pub readonly marks: List<Mark> = [],
+  // The points whose latest mark has a replacement.
+  pub readonly replaced: Set<Size> = Set(),
+}
   claim every at, point in @points { can_follow(@points[..at], point) }
 
-  // No point is ever removed, changed or renumbered, and nor is a consent.
+  // No point is ever removed, changed or renumbered, and nor is a consent or a mark.
   claim every method {
-    @points.starts_with(old @points) and @consents.starts_with(old @consents)
+    @points.starts_with(old @points)
+      and @consents.starts_with(old @consents)
+      and @marks.starts_with(old @marks)
   }
 
 // A point comes after its parent, which asked for its answer. A root has neither.
@@ -42,6 +53,26 @@ pub fn Tree.add_consent(edit self, consent: Consent) {
   claim @consents == old @consents + [consent] and @points == old @points
 
   @consents.push(consent)
+}
+
+// A replacement has to stand itself, or two branches could hide each other.
+pub fn Tree.can_mark(self, mark: Mark) -> Bool {
+  mark.tip < @points.size and match mark.replacement {
+    some(newer) => newer < @points.size and newer != mark.tip and not @replaced.has(newer)
+    none => true
+  }
+}
+
+pub fn Tree.add_mark(edit self, mark: Mark) {
+  require @can_mark(mark)
+  claim @marks == old @marks + [mark] and @points == old @points and @consents == old @consents
+
+  @marks.push(mark)
+  if mark.replacement is none {
+    _ = @replaced.swap_remove(mark.tip)
+  } else {
+    @replaced.add(mark.tip)
+  }
 }
 
 // Returns the point that this turn leads to from `parent`. If the turn is new there, as when an
@@ -153,4 +184,13 @@ pub fn Tree.tips(self) -> List<Size> {
   }
 
   tips
+}
+
+// Returns the last point of each branch that isn't replaced.
+pub fn Tree.standing_tips(self) -> List<Size> {
+  claim every number: Size {
+    result.has(number) == (@tips().has(number) and not @replaced.has(number))
+  }
+
+  @tips().filter(tip => not @replaced.has(tip))
 }

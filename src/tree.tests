@@ -28,3 +28,13 @@ test "a step back goes to the parent, and not to the point that was recorded bef
   expect steps.map(count => cafe().step_back(3, count)) == [3, 1, 0, none]
   expect cafe().step_back(4, 1) == 0
 }
+
+test "a branch stands unless its latest mark replaces it, and so does a new one below it" {
+  var tree = cafe()
+  for tip in [2, 3] { tree.add_mark(Mark { tip, replacement: 4 }) }
+  expect tree.standing_tips() == [4]
+
+  tree.add_mark(Mark { tip: 2, replacement: none })
+  tree.add(Point { parent: 3, turn: turn("cake", "cake\n") })
+  expect tree.standing_tips() == [2, 4, 5]
+}
