@@ -151,6 +151,7 @@ fn act(edit session: Session, edit screen: Screen, wanted: Request) {
     :diff => show_diff(edit session, edit screen)
     :spares => screen.say("spare copies are parked at points {session.spares.parked_points()}")
     :tree => screen.show(outline.draw(session.tree, session.point))
+    :tree_all => screen.show(outline.draw(session.tree, session.point, shows_all: true))
     :help => screen.show(request.help)
     :quit => {}
   }

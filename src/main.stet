@@ -18,12 +18,17 @@ import ./trouble { Interrupted, Trouble }
 
 // Adds undo and branching to a console lesson. LESSON is a folder with a takeback.json in it.
 type Command =
-  | play(lesson: cli.File)   // play the lesson, and record every attempt
+  | play(lesson: cli.File)  // play the lesson, and record every attempt
   | check(lesson: cli.File)  // show which branches still hold, and where the others diverge
-  | diff(lesson: cli.File)   // show every change on the branches that diverge
-  | tree(lesson: cli.File)   // print every attempt so far
+  | diff(lesson: cli.File)  // show every change on the branches that diverge
+  | tree(lesson: cli.File, TreeOptions)  // print the attempts so far
+
+data TreeOptions {
+  all: Bool,  // also print the points that only replaced branches go through
+}
 
 Command is cli.Cli
+TreeOptions is cli.Cli
 
 const divergence_code: u8 = 1
 const trouble_code: u8 = 2
@@ -87,8 +92,8 @@ fn diff_lesson(lesson: Path) -> u8 {
   if rehearsals.all(rehearsal => rehearsal.changes.is_empty()) { 0 } else { divergence_code }
 }
 
-fn print_tree(lesson: Path) -> u8 {
-  io.write_stdout(outline.draw(journal.read_tree(lesson)))
+fn print_tree(lesson: Path, options: TreeOptions) -> u8 {
+  io.write_stdout(outline.draw(journal.read_tree(lesson), shows_all: options.all))
   0
 }
 
@@ -99,7 +104,7 @@ fn run(command: Command) -> u8 {
     :play(lesson) => play(lesson.path())
     :check(lesson) => check_lesson(lesson.path())
     :diff(lesson) => diff_lesson(lesson.path())
-    :tree(lesson) => print_tree(lesson.path())
+    :tree(lesson, options) => print_tree(lesson.path(), options)
   } catch e {
     match e {
       Trouble(trouble) =>

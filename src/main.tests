@@ -27,6 +27,21 @@ test "tree prints the saved attempts" with scenarios {
   })
 }
 
+const replacement = """
+  \{"point":2,"ending":"asks","reply":"V2hvPyA="}
+  \{"marked_branch":1,"replaced_by":2}
+
+  """
+
+test "tree leaves out a replaced branch, unless it's asked for all" with scenarios {
+  with_tool(() => {
+    write_file("old/.takeback/attempts.jsonl", attempts + replacement)
+    expect run_command("tree old") == CommandResult { stdout: "2 (start) → Who?\n" }
+    expect run_command("tree old --all").stdout
+      == "├ 0 (start) → Name?\n│ 1 \"Ann\" → Bye [finished]\n└ 2 (start) → Who?\n"
+  })
+}
+
 test "a lesson with no recorded point can't be checked" with scenarios {
   with_tool(() => {
     journal: Str? = each(none, "", `{"point":0,"end`)

@@ -68,18 +68,23 @@ fn push_children(edit stack: List<Pending>, children: [Size], indent: Str) {
   }
 }
 
-pub fn draw(tree: Tree, current: Size? = none) -> Text {
+// Leaves out the hidden points, apart from those on the way to `current`, unless it `shows_all`.
+pub fn draw(tree: Tree, current: Size? = none, shows_all: Bool = false) -> Text {
+  var ends = if shows_all { tree.tips() } else { tree.standing_tips() }
+  if current is some(point) { ends.push(point) }
+
+  shown = tree.points_leading_to(ends)
   children = tree.children()
   var roots = List<Size>(), stack = List<Pending>(), drawing = ""
   for number, point in tree.points {
-    if point.parent is none { roots.push(number) }
+    if point.parent is none and shown.has(number) { roots.push(number) }
   }
 
   push_children(edit stack, roots, "")
   while stack.pop() is some(next) {
     marker = if current == next.number { "  ← you are here" } else { "" }
     drawing.add("{next.lead}{next.number} {summarize(tree.points[next.number].turn)}{marker}\n")
-    push_children(edit stack, children[next.number], next.indent)
+    push_children(edit stack, children[next.number].filter(child => shown.has(child)), next.indent)
   }
 
   drawing

@@ -1,5 +1,5 @@
 import ./samples { cafe, turn }
-import ./tree { Point }
+import ./tree { Mark, Point }
 
 test "forks indent, and chains don't" {
   var tree = cafe()
@@ -13,6 +13,22 @@ test "forks indent, and chains don't" {
       5 "" → Oops [exited with code 3]
 
     """
+}
+
+fn drawn_numbers(drawing: Str) -> List<Text> {
+  drawing.lines().map(line => "{line[..line.find_in(ascii_set("(\"")) else 0].trim_end()}")
+}
+
+test "a hidden point is drawn as if it weren't there, unless it's on the way to the current one" {
+  var tree = cafe()
+  tree.add_mark(Mark { tip: 2, replacement: 4 })
+  expect drawn_numbers(draw(tree)) == ["0", "├ 1", "│ 3", "└ 4"]
+
+  tree.add_mark(Mark { tip: 3, replacement: 4 })
+  expect drawn_numbers(draw(tree)) == ["0", "4"]
+  expect drawn_numbers(draw(tree, 1)) == ["0", "├ 1", "└ 4"]
+  expect drawn_numbers(draw(tree, 2)) == ["0", "├ 1", "│ 2", "└ 4"]
+  expect draw(tree, 4, shows_all: true) == draw(cafe(), 4)
 }
 
 test "a summary is short, and has no control characters" {

@@ -12,6 +12,7 @@ pub type Request =
   | diff
   | spares
   | tree
+  | tree_all
   | help
   | quit
 
@@ -19,7 +20,8 @@ pub const help = """
   A line is an answer unless it starts with a colon. To answer with a colon, type two.
     :back [COUNT]    take back the last answer, or that many
     :go POINT        go to a point, on any branch
-    :tree            list every point
+    :tree            list the points, but not those that only replaced branches go through
+    :tree all        list every point
     :check           show which branches still hold
     :diff            show every change on the branches that diverge
     :retake [POINT]  give a point's answers to the edited lesson, and record what it says now
@@ -59,6 +61,7 @@ pub fn parse(bytes: [u8]) -> Request {
     ["diff"] => :diff
     ["spares"] => :spares
     ["tree"] => :tree
+    ["tree", "all"] => :tree_all
     ["help"] => :help
     ["quit"] => :quit
     else => fail Trouble { message: "that isn't a command; :help lists them" }

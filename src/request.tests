@@ -2,7 +2,8 @@ test "a line is an answer, exactly as it was typed, unless it has a colon" {
   line = each("", " yes ", "tree", " :tree")
   expect parse(line) == :answer(line)
   expect parse("::)") == :answer(":)")
-  expect parse(":tree ") == :tree and parse(":diff") == :diff
+  expect parse(":tree ") == :tree and parse(":tree all") == :tree_all
+  expect parse(":diff") == :diff
   expect parse(":retake") == :retake(none) and parse(":retake 2") == :retake(2)
   expect parse(":retake 2 anyway") == :retake_anyway(2)
   expect parse(":back") == :back(1) and parse(":back 3") == :back(3) and parse(":go 0") == :go(0)

@@ -155,6 +155,8 @@ pub fn Session.retake(edit self, point: Size, show: fn([u8])) {
   for answer in @tree.answers_to(point) {
     if @live.phase is :waiting { @answer(answer, show) }
   }
+
+  @tree.bring_back(@point)
 }
 
 // Retakes the branch that ends at `tip`, and records that the designer meant it to go that way.

@@ -1,6 +1,7 @@
-import ./fake_players { FakePlayers }
+import ./fake_players { FakePlayers, record }
 import ./players { Players }
 import ./samples { turn }
+import ./tree { Mark }
 import ./trouble { Trouble }
 import ./variable { Pattern }
 
@@ -95,6 +96,35 @@ test "a retake anyway is a retake, with a consent only if it gets to its end" {
 
   expect failing_call == 5 and session.tree.path_to(session.point) == [0, 1, 4, 5]
   expect session.tree.consents == [Consent { tip: 3, retake: 5 }]
+}
+
+// Branch 2 ("a" "b") and branch 3 ("a" "c") are replaced by branch 4 ("d").
+fn with_hidden_points() -> Session {
+  var tree = record(["a b", "a c", "d"])
+  for tip in [2, 3] { tree.add_mark(Mark { tip, replacement: 4 }) }
+  play("", tree)
+}
+
+test "a hidden point can be gone to or typed again, and a new one below it is an ordinary branch" {
+  var session = with_hidden_points()
+  session.say("a b")
+  expect session.point == 2 and session.go(3) is none and session.tree.standing_tips() == [4]
+
+  session.say("e")
+  expect session.tree.standing_tips() == [4, 5]
+}
+
+test "a retake brings back the branches through its end, but only if that's hidden" {
+  var session = with_hidden_points()
+  for point in [0, 2, 1] {
+    session.retake(point, _ => {})
+  }
+
+  expect session.tree.standing_tips() == [2, 4]
+
+  session = with_hidden_points()
+  session.retake(1, _ => {})
+  expect session.tree.standing_tips() == [2, 3, 4]
 }
 
 table Word | text: Str {

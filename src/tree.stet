@@ -194,3 +194,28 @@ pub fn Tree.standing_tips(self) -> List<Size> {
 
   @tips().filter(tip => not @replaced.has(tip))
 }
+
+// Returns the points on the way to any of these, with these themselves.
+pub fn Tree.points_leading_to(self, ends: [Size]) -> Set<Size> {
+  var found = Set<Size>()
+  for end in ends {
+    var next: Size? = end
+    while next is some(number) and not found.has(number) {
+      found.add(number)
+      next = @points[number].parent
+    }
+  }
+
+  found
+}
+
+// If this point is hidden, which is when only replaced branches go through it, they stand again.
+pub fn Tree.bring_back(edit self, point: Size) {
+  claim @points == old @points and @consents == old @consents
+
+  if @points_leading_to(@standing_tips()).has(point) { return }
+
+  for tip in @tips() {
+    if @path_to(tip).has(point) { @add_mark(Mark { tip, replacement: none }) }
+  }
+}
