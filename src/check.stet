@@ -62,6 +62,20 @@ pub fn check_branches(tree: Tree, patterns: [Pattern]) -> List<Finding> {
   findings
 }
 
+// Checks the branches that these findings don't cover, in a tree that has grown since they were
+// made.
+pub fn check_new_branches(tree: Tree, known: [Finding], patterns: [Pattern]) -> List<Finding> {
+  var findings = List<Finding>()
+  for tip in tree.standing_tips() {
+    match known.first_where(finding => finding.tip == tip) {
+      some(finding) => findings.push(finding)
+      none => findings.push(Finding { tip, divergence: replay_afresh(tree, tip, patterns) })
+    }
+  }
+
+  findings
+}
+
 type Branch { tip: Size, answers: List<Answer>, ending: Ending }
 
 fn Branch.of(tree: Tree, tip: Size) -> Branch {
@@ -138,6 +152,13 @@ fn Branch.was_meant_for(self, other: Branch, tree: Tree) -> Bool {
   }
 
   false
+}
+
+// Whether a branch with the same answers as this one, and this ending, retakes it if it holds.
+pub fn would_retake(tree: Tree, tip: Size, ending: Ending) -> Bool {
+  broken = Branch.of(tree, tip)
+  retake = Branch { ..broken, ending }
+  retake.retakes(broken) or retake.was_meant_for(broken, tree)
 }
 
 // Maps each branch that diverges to a branch that holds and has taken its place, if there is one.

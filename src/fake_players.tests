@@ -21,6 +21,7 @@ pub data FakeCopy {
 pub data FakePlayers {
   script: Map<Text, Text> = Map(),
   endings: Map<Text, Ending> = Map(),
+  odd_openings: Map<Int, Text> = Map(),  // by the number of the one copy that has it
   patterns: List<Pattern> = [],
   spare_count: Size = 0,
   edit_count: Int = 0,
@@ -51,7 +52,9 @@ pub FakePlayers is Players {
     if @should_fail() { return :failed(broken) }
 
     @started_count += 1
-    @running[CopyId(@started_count)] = FakeCopy { script: @script, endings: @endings }
+    var script = copy @script
+    if @odd_openings.get(@started_count) is some(opening) { script[""] = opening }
+    @running[CopyId(@started_count)] = FakeCopy { script, endings: @endings }
     :started(CopyId(@started_count))
   }
 
