@@ -1,5 +1,6 @@
 // The play command's loop, which reads the designer's lines and acts on them.
 import tasks
+import ./accept { Choice }
 import ./difference { difference }
 import ./journal { Journal }
 import ./outline
@@ -117,6 +118,11 @@ fn show_diff(edit session: Session, edit screen: Screen) {
   screen.show(report.of_diff(session.tree, rehearsals))
 }
 
+fn accept_changes(edit session: Session, edit screen: Screen, choice: Choice) {
+  verdicts = session.accept_changes(choice)
+  screen.show(report.of_accept(session.tree, verdicts))
+}
+
 // The point that a request asks to be taken to, if there is one.
 spec fn destination(session: Session, wanted: Request) -> Int? {
   match wanted {
@@ -149,6 +155,7 @@ fn act(edit session: Session, edit screen: Screen, wanted: Request) {
       retake(edit session, edit screen, existing_tip(session, point), is_meant: true)
     :check => show_check(edit session, edit screen)
     :diff => show_diff(edit session, edit screen)
+    :accept(choice) => accept_changes(edit session, edit screen, choice)
     :spares => screen.say("spare copies are parked at points {session.spares.parked_points()}")
     :tree => screen.show(outline.draw(session.tree, session.point))
     :tree_all => screen.show(outline.draw(session.tree, session.point, shows_all: true))

@@ -3,6 +3,7 @@ import cli
 import io
 import sockets
 import system
+import ./accept
 import ./changes
 import ./check
 import ./console
@@ -11,6 +12,7 @@ import ./launcher
 import ./outline
 import ./players { Players }
 import ./report
+import ./request
 import ./settings { Settings }
 import ./stage { with_stage }
 import ./tree { Tree }
@@ -18,10 +20,14 @@ import ./trouble { Interrupted, Trouble }
 
 // Adds undo and branching to a console lesson. LESSON is a folder with a takeback.json in it.
 type Command =
-  | play(lesson: cli.File)  // play the lesson, and record every attempt
+  | play(lesson: cli.File)   // play the lesson, and record every attempt
   | check(lesson: cli.File)  // show which branches still hold, and where the others diverge
-  | diff(lesson: cli.File)  // show every change on the branches that diverge
+  | diff(lesson: cli.File)   // show every change on the branches that diverge
+  // accept these points' changes, or `all`, on every branch
+  | accept(lesson: cli.File, points: Words)
   | tree(lesson: cli.File, TreeOptions)  // print the attempts so far
+
+type Words = List<Text> where it.size > 0
 
 data TreeOptions {
   all: Bool,  // also print the points that only replaced branches go through
@@ -92,6 +98,20 @@ fn diff_lesson(lesson: Path) -> u8 {
   if rehearsals.all(rehearsal => rehearsal.changes.is_empty()) { 0 } else { divergence_code }
 }
 
+fn accept_in_lesson(lesson: Path, points: [Text]) -> u8 {
+  choice = request.parse_choice(points.map(word => word[..]))
+  settings = Settings.read(lesson)
+  _ = read_attempts(lesson)  // Opening the journal would make one.
+  var (journal, tree) = Journal.open(lesson)
+  accepted = with_stage(lesson, settings, (edit stage) => with Players = edit stage {
+    accept.accept_changes(tree, choice, settings.patterns)
+  })
+
+  journal.catch_up(accepted.tree)
+  io.write_stdout(report.of_accept(accepted.tree, accepted.verdicts))
+  if accepted.verdicts.any((_, verdict) => verdict is :kept(_)) { divergence_code } else { 0 }
+}
+
 fn print_tree(lesson: Path, options: TreeOptions) -> u8 {
   io.write_stdout(outline.draw(journal.read_tree(lesson), shows_all: options.all))
   0
@@ -104,6 +124,7 @@ fn run(command: Command) -> u8 {
     :play(lesson) => play(lesson.path())
     :check(lesson) => check_lesson(lesson.path())
     :diff(lesson) => diff_lesson(lesson.path())
+    :accept(lesson, points) => accept_in_lesson(lesson.path(), points)
     :tree(lesson, options) => print_tree(lesson.path(), options)
   } catch e {
     match e {

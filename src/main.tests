@@ -46,7 +46,7 @@ test "a lesson with no recorded point can't be checked" with scenarios {
   with_tool(() => {
     journal: Str? = each(none, "", `{"point":0,"end`)
     if journal is some(text) { write_file("new/.takeback/attempts.jsonl", text) }
-    expect run_command(each("check new", "diff new"))
+    expect run_command(each("check new", "diff new", "accept new all"))
       == CommandResult { exit_code: 2, stderr: "takeback: there are no attempts to check\n" }
   })
 }

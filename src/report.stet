@@ -1,5 +1,6 @@
 // Words what has been found about the branches, for the designer.
 import json
+import ./accept { Reason, Verdict }
 import ./changes { Rehearsal }
 import ./check { Finding }
 import ./difference { difference }
@@ -89,4 +90,26 @@ pub fn of_diff(tree: Tree, rehearsals: [Rehearsal]) -> Text {
   }
 
   "{text}{changed.size} changed, {changes.unreached_count(tree, rehearsals)} not reached\n"
+}
+
+fn describe_reason(tip: Size, reason: Reason) -> Text {
+  match reason {
+    :changed_too(point) => "point {point} changed too"
+    :needs_consent => "it needs :retake {tip} anyway"
+    :does_not_hold => "its retake doesn't hold"
+  }
+}
+
+pub fn of_accept(tree: Tree, verdicts: Map<Size, Verdict>) -> Text {
+  var text = ""
+  for tip, verdict in verdicts {
+    text.add("{name_branch(tree, tip)} ")
+    match verdict {
+      :replaced(newer) => text.add("is replaced by branch {newer}\n")
+      :kept(reason) => text.add("is kept: {describe_reason(tip, reason)}\n")
+    }
+  }
+
+  kept = verdicts.count((_, verdict) => verdict is :kept(_))
+  "{text}{verdicts.size - kept} replaced, {kept} kept\n"
 }

@@ -1,4 +1,5 @@
 // What a line that the designer types asks for.
+import ./accept { Choice }
 import ./story { Answer }
 import ./trouble { Trouble }
 
@@ -10,6 +11,7 @@ pub type Request =
   | retake_anyway(point: Size)
   | check
   | diff
+  | accept(Choice)
   | spares
   | tree
   | tree_all
@@ -24,6 +26,8 @@ pub const help = """
     :tree all        list every point
     :check           show which branches still hold
     :diff            show every change on the branches that diverge
+    :accept POINT... record those points' changes on every branch, and replace the old branches
+    :accept all      do that for every change
     :retake [POINT]  give a point's answers to the edited lesson, and record what it says now
     :retake POINT anyway
                      do that for the end of a branch, and accept what happens in its place
@@ -45,12 +49,21 @@ fn parse_number(word: Str) -> Size {
   fail Trouble { message: "expected a number, and not \"{word}\"" }
 }
 
+pub fn parse_choice(words: [Str]) -> Choice {
+  match words {
+    [] => fail Trouble { message: "name the points whose changes you accept, or say all" }
+    ["all"] => :all
+    else => :points(words.map(word => parse_number(word)))
+  }
+}
+
 pub fn parse(bytes: [u8]) -> Request {
   line = bytes.utf8() else fail Trouble { message: "that line isn't UTF-8" }
   command = line.strip_prefix(":") else return parse_answer(line)
   if command.starts_with(":") { return parse_answer(command) }
 
-  match command.words().list() {
+  words = command.words().list()
+  match words {
     ["back"] => :back(1)
     ["back", steps] => :back(parse_number(steps))
     ["go", point] => :go(parse_number(point))
@@ -59,6 +72,7 @@ pub fn parse(bytes: [u8]) -> Request {
     ["retake", point, "anyway"] => :retake_anyway(parse_number(point))
     ["check"] => :check
     ["diff"] => :diff
+    ["accept", ..] => :accept(parse_choice(words[1..]))
     ["spares"] => :spares
     ["tree"] => :tree
     ["tree", "all"] => :tree_all

@@ -1,4 +1,5 @@
 // A designer's sitting: the tree, the point that they're at, and the copy that takes their answers.
+import ./accept { Choice, Verdict }
 import ./changes { Rehearsal }
 import ./check { Finding }
 import ./players { Edition, Players, has_met_trouble, has_replied }
@@ -182,6 +183,13 @@ pub fn Session.check_branches(edit self) -> List<Finding> {
 pub fn Session.rehearse_diverging(edit self) -> List<Rehearsal> {
   @refresh()
   changes.rehearse_diverging(@tree, @edition.patterns)
+}
+
+pub fn Session.accept_changes(edit self, choice: Choice) -> Map<Size, Verdict> {
+  @refresh()
+  accepted = accept.accept_changes(@tree, choice, @edition.patterns)
+  @tree = accepted.tree
+  accepted.verdicts
 }
 
 // Returns what the live copy has printed while it was waiting for an answer.
