@@ -13,12 +13,20 @@ def test_a_deep_branch():
     has(run("check", folder), "1 holding, 0 diverging")
     same(len(run("tree", folder).splitlines()), 2001)
 
+    write(folder, "player", ECHO.replace("said", "typed"))
+    has(run("diff", folder, code=1), "2000 changed, 0 not reached")
+    has(run("accept", folder, "all"), "1 replaced, 0 kept")
+    same(len(run("tree", folder).splitlines()), 2001)
+
 
 def test_many_copies_leak_no_descriptors():
     resource.setrlimit(resource.RLIMIT_NOFILE, (128, 128))
     folder = lesson(ECHO, variable=["at {digits}."])
     play(folder, *[line for answer in range(200) for line in [str(answer), ":back"]])
     has(run("check", folder), "200 holding, 0 diverging")
+
+    write(folder, "player", "echo Hello; " + ECHO)
+    has(run("accept", folder, "0"), "200 replaced, 0 kept")
 
 
 def test_the_longest_replies():
@@ -29,6 +37,7 @@ def test_the_longest_replies():
 
     write(folder, "text", "y\n" * ((1 << 19) - 10))
     has(run("check", folder, code=1), "0 holding, 1 diverging")
+    has(run("accept", folder, "all"), "1 replaced, 0 kept")
 
 
 def test_a_lesson_with_many_files():
