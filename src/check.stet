@@ -65,6 +65,11 @@ pub fn check_branches(tree: Tree, patterns: [Pattern]) -> List<Finding> {
 // Checks the branches that these findings don't cover, in a tree that has grown since they were
 // made.
 pub fn check_new_branches(tree: Tree, known: [Finding], patterns: [Pattern]) -> List<Finding> {
+  claim if succeeds {
+    result.map(finding => finding.tip) == tree.standing_tips()
+      and every finding in result { known.has(finding) or is_founded(finding, tree, patterns) }
+  }
+
   var findings = List<Finding>()
   for tip in tree.standing_tips() {
     match known.first_where(finding => finding.tip == tip) {
@@ -93,7 +98,7 @@ spec fn has_consented(tree: Tree, tip: Size, answers: [Answer], ending: Ending?)
 }
 
 // The rules in NOTES.md, for whether the branch `newer` takes the place of `older` if it holds.
-spec fn takes_place_of(tree: Tree, newer: Size, older: Size) -> Bool {
+pub spec fn takes_place_of(tree: Tree, newer: Size, older: Size) -> Bool {
   (given, wanted) = (tree.answers_along(newer), tree.answers_along(older))
   ending = ending_at(tree, newer)
   is_ending_allowed = ending is some(:asks | :exited(0))
@@ -102,7 +107,7 @@ spec fn takes_place_of(tree: Tree, newer: Size, older: Size) -> Bool {
   (wanted.is_prefix_of(given) and is_ending_allowed) or has_consented(tree, older, given, ending)
 }
 
-spec fn is_retaken_as(tree: Tree, findings: [Finding], older: Size, newer: Size) -> Bool {
+pub spec fn is_retaken_as(tree: Tree, findings: [Finding], older: Size, newer: Size) -> Bool {
   findings.has(Finding { tip: newer, divergence: none }) and takes_place_of(tree, newer, older)
 }
 
@@ -156,6 +161,11 @@ fn Branch.was_meant_for(self, other: Branch, tree: Tree) -> Bool {
 
 // Whether a branch with the same answers as this one, and this ending, retakes it if it holds.
 pub fn would_retake(tree: Tree, tip: Size, ending: Ending) -> Bool {
+  claim result
+    == (ending is :asks | :exited(0)
+      or ending_at(tree, tip) == ending
+      or has_consented(tree, tip, tree.answers_along(tip), ending))
+
   broken = Branch.of(tree, tip)
   retake = Branch { ..broken, ending }
   retake.retakes(broken) or retake.was_meant_for(broken, tree)
@@ -189,6 +199,8 @@ pub fn find_retakes(tree: Tree, findings: [Finding]) -> Map<Size, Size> {
 
 // Returns the branches that diverge and haven't been retaken.
 pub fn diverging_tips(tree: Tree, findings: [Finding]) -> List<Size> {
+  claim result.is_empty() == is_all_well(tree, findings)
+
   retakes = find_retakes(tree, findings)
   findings
     .filter(finding => finding.divergence is not none and not retakes.has(finding.tip))
