@@ -1,6 +1,7 @@
 // Records the changes that the designer names on every branch, and replaces the old branches.
 import ./changes { Rehearsal }
 import ./check { Finding }
+import ./replay { has_heard_again, still_retells }
 import ./story { Turn }
 import ./tree { Mark, Tree }
 import ./trouble { Trouble }
@@ -19,8 +20,42 @@ pub data Acceptance { tree: Tree, verdicts: Map<Size, Verdict> }
 // A tree, with a finding for each branch that isn't replaced.
 type Checked { tree: Tree, findings: List<Finding> }
 
+// Whether each branch that's said to hold was among these findings, or has been told again by a
+// copy that the function that asks has started.
+spec fn Checked.has_held_since(self, known: [Finding], patterns: [Pattern]) -> Bool {
+  every finding in @findings {
+    if finding.divergence is none {
+      known.has(finding) or has_heard_again(@tree, finding.tip, patterns)
+    }
+  }
+}
+
+// Whether the tree has only gained points, and had branches brought back.
+spec fn has_only_grown(tree: Tree, earlier: Tree) -> Bool {
+  tree.points.starts_with(earlier.points)
+    and tree.consents == earlier.consents
+    and tree.marks.starts_with(earlier.marks)
+    and every at in earlier.marks.size..tree.marks.size { tree.marks[at].replacement is none }
+}
+
+// Whether a copy had a change with these lines, at a point that the designer chose.
+spec fn is_named(lines: Text, choice: Choice, rehearsals: [Rehearsal]) -> Bool {
+  any rehearsal in rehearsals {
+    any change in rehearsal.changes {
+      change.marked_lines == lines and match choice {
+        :all => true
+        :points(points) => points.has(change.point)
+      }
+    }
+  }
+}
+
 // Returns the marked lines of each change that's named.
 fn named_changes(rehearsals: [Rehearsal], choice: Choice) -> Set<Text> {
+  claim if succeeds {
+    every lines in result { is_named(lines, choice, rehearsals) }
+  }
+
   :points(points) = choice
     else return Set.of(rehearsals.flat_map(each => each.changes.map(change => change.marked_lines)))
 
@@ -42,6 +77,10 @@ fn objection(
   named: Set<Text>,
   unnamed_points: Set<Size>,
 ) -> Reason? {
+  claim if result is none {
+    every change in rehearsal.changes { named.has(change.marked_lines) }
+  }
+
   path = tree.path_to(rehearsal.tip)
   if path.first_where(step => unnamed_points.has(step)) is some(point) {
     return :changed_too(point)
@@ -60,6 +99,9 @@ fn objection(
 
 // Records these turns as a retake would, and returns the point where they end.
 fn record_story(edit tree: Tree, turns: [Turn], patterns: [Pattern]) -> Size {
+  claim before Tree.record(_, _, turn, _) { turns.has(turn) }
+  claim has_only_grown(tree, old tree)
+
   var end = tree.record(none, turns[0], patterns)
   for turn in turns[1..] { end = tree.record(end, turn, patterns) }
   tree.bring_back(end)
@@ -68,6 +110,11 @@ fn record_story(edit tree: Tree, turns: [Turn], patterns: [Pattern]) -> Size {
 
 // Records the very turns whose changes were looked at, unless no branch through them holds.
 fn Checked.record_if_it_holds(edit self, rehearsal: Rehearsal, patterns: [Pattern]) {
+  claim before Tree.record(_, _, turn, _) { rehearsal.turns.has(turn) }
+  claim if succeeds {
+    has_only_grown(@tree, old @tree) and @has_held_since(old @findings, patterns)
+  }
+
   var tree = copy @tree
   end = record_story(edit tree, rehearsal.turns, patterns)
   findings = check.check_new_branches(tree, @findings, patterns)
@@ -78,15 +125,38 @@ fn Checked.record_if_it_holds(edit self, rehearsal: Rehearsal, patterns: [Patter
 
 // Returns the reason for which each diverging branch is kept, if it isn't retaken in the end.
 fn Checked.record_changes(edit self, choice: Choice, patterns: [Pattern]) -> Map<Size, Reason> {
+  // A turn is only recorded if the copy that gave it had no change but those that were named.
+  claim before Tree.record(_, _, turn, _) {
+    last named_changes(_, choice) returned named
+      and last changes.rehearse returned heard
+      and any rehearsal in heard {
+        rehearsal.turns.has(turn)
+          and every change in rehearsal.changes { named.has(change.marked_lines) }
+      }
+  }
+
+  claim if succeeds {
+    has_only_grown(@tree, old @tree) and @has_held_since(old @findings, patterns)
+  }
+
   var rehearsals = changes.rehearse(@tree, check.diverging_tips(@tree, @findings), patterns)
   named = named_changes(rehearsals, choice)
   var reasons = Map<Size, Reason>()
   while not rehearsals.is_empty() {
+    invariant has_only_grown(@tree, old @tree)
+    invariant @has_held_since(old @findings, patterns)
+    invariant last changes.rehearse returned rehearsals
+
     unnamed = changes.by_point(rehearsals).filter(change => not named.has(change.marked_lines))
     unnamed_points = Set.of(unnamed.map(change => change.point))
     for rehearsal in rehearsals {
+      invariant has_only_grown(@tree, old @tree)
+      invariant @has_held_since(old @findings, patterns)
+
+      spec earlier = @tree
       reason = objection(@tree, rehearsal, named, unnamed_points)
       if reason is none { @record_if_it_holds(rehearsal, patterns) }
+      proof still_retells(@tree, earlier, patterns)
       reasons[rehearsal.tip] = reason else :does_not_hold
     }
 
@@ -98,10 +168,28 @@ fn Checked.record_changes(edit self, choice: Choice, patterns: [Pattern]) -> Map
   reasons
 }
 
+// Whether each mark that the tree has gained replaces a branch by one that has retaken it.
+spec fn has_only_marked_retaken(tree: Tree, judged: Tree, findings: [Finding]) -> Bool {
+  every at in judged.marks.size..tree.marks.size {
+    mark = tree.marks[at]
+    mark.replacement is some(newer) and check.is_retaken_as(judged, findings, mark.tip, newer)
+  }
+}
+
 fn replace_retaken(take tree: Tree, findings: [Finding], reasons: Map<Size, Reason>) -> Acceptance {
+  spec judged = old tree
+  claim result.tree.points == judged.points
+    and result.tree.consents == judged.consents
+    and result.tree.marks.starts_with(judged.marks)
+  claim has_only_marked_retaken(result.tree, judged, findings)
+
   retakes = check.find_retakes(tree, findings)
   var verdicts = Map<Size, Verdict>()
   for finding in findings {
+    invariant tree.points == judged.points and tree.consents == judged.consents
+    invariant tree.marks.starts_with(judged.marks)
+    invariant has_only_marked_retaken(tree, judged, findings)
+
     if retakes.get(finding.tip) is some(newer) {
       tree.add_mark(Mark { tip: finding.tip, replacement: newer })
       verdicts[finding.tip] = :replaced(newer)
@@ -115,7 +203,32 @@ fn replace_retaken(take tree: Tree, findings: [Finding], reasons: Map<Size, Reas
 
 // It returns a new tree, so a failure on the way leaves nothing to be saved.
 pub fn accept_changes(tree: Tree, choice: Choice, patterns: [Pattern]) -> Acceptance {
+  // A branch is only replaced by one that has just held and takes its place.
+  claim if succeeds {
+    every at in tree.marks.size..result.tree.marks.size {
+      mark = result.tree.marks[at]
+      if mark.replacement is some(newer) {
+        has_heard_again(result.tree, newer, patterns)
+          and check.takes_place_of(result.tree, newer, mark.tip)
+      }
+    }
+  }
+
+  // It loses nothing, and gives no consent.
+  claim if succeeds {
+    result.tree.points.starts_with(tree.points)
+      and result.tree.marks.starts_with(tree.marks)
+      and result.tree.consents == tree.consents
+  }
+
   var checked = Checked { tree, findings: check.check_branches(tree, patterns) }
   reasons = checked.record_changes(choice, patterns)
-  replace_retaken(checked.tree, checked.findings, reasons)
+  proof still_retells(checked.tree, tree, patterns)
+  prove checked.has_held_since([], patterns)
+
+  spec judged = checked.tree
+  accepted = replace_retaken(checked.tree, checked.findings, reasons)
+  proof still_retells(accepted.tree, judged, patterns)
+  proof check.still_takes_place(accepted.tree, judged)
+  accepted
 }

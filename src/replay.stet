@@ -14,10 +14,20 @@ pub spec fn retells(tree: Tree, point: Size, heard: [Turn], patterns: [Pattern])
   opaque
 
   point < tree.points.size
-    and heard.size == tree.path_to(point).size
-    and every at, step in tree.path_to(point) {
-      is_same_turn(tree.points[step].turn, heard[at], patterns)
+    and heard.size == tree.lineage(point).size
+    and every at, step in tree.lineage(point) {
+      step < tree.points.size and is_same_turn(tree.points[step].turn, heard[at], patterns)
     }
+}
+
+// A story that has been told again stays told, however the tree grows.
+pub proof fn still_retells(tree: Tree, earlier: Tree, patterns: [Pattern]) {
+  require tree.points.starts_with(earlier.points)
+  claim every point: Size, heard: List<Turn> {
+    if retells(earlier, point, heard, patterns) { retells(tree, point, heard, patterns) }
+  } by {
+    if point < earlier.points.size { tree.keeps_lineage(earlier, point) }
+  }
 }
 
 // Whether these turns passed the comparison at every point above this one, and failed it here.

@@ -108,6 +108,13 @@ pub proof fn Tree.shares_lineage(self, number: Size, at: Size) {
   claim @lineage(@lineage(number)[at]) == @lineage(number)[..at + 1]
 }
 
+// However a tree grows, the way to each of its points stays the same.
+pub proof fn Tree.keeps_lineage(self, earlier: Tree, number: Size) {
+  require @points.starts_with(earlier.points) and number < earlier.points.size
+  claim @lineage(number) == earlier.lineage(number)
+  claim every step in @lineage(number) { step <= number }
+}
+
 pub fn Tree.path_to(self, number: Size) -> List<Size> {
   require number < @points.size
   claim result == @lineage(number)
@@ -212,6 +219,7 @@ pub fn Tree.points_leading_to(self, ends: [Size]) -> Set<Size> {
 // If this point is hidden, which is when only replaced branches go through it, they stand again.
 pub fn Tree.bring_back(edit self, point: Size) {
   claim @points == old @points and @consents == old @consents
+  claim every mark in @marks[(old @marks).size..] { mark.replacement is none }
 
   if @points_leading_to(@standing_tips()).has(point) { return }
 
