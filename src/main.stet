@@ -88,6 +88,8 @@ fn check_lesson(lesson: Path) -> u8 {
 }
 
 fn diff_lesson(lesson: Path) -> u8 {
+  claim Journal.open never called
+
   settings = Settings.read(lesson)
   tree = read_attempts(lesson)
   rehearsals = with_stage(lesson, settings, (edit stage) => with Players = edit stage {
@@ -99,6 +101,17 @@ fn diff_lesson(lesson: Path) -> u8 {
 }
 
 fn accept_in_lesson(lesson: Path, points: [Text]) -> u8 {
+  // It only saves what came of accepting these changes in the saved tree, and then it reports.
+  claim before Journal.catch_up(_, saved) {
+    any accept.accept_changes(tree, choice, _) returned accepted {
+      identical(saved, accepted.tree)
+        and request.parse_choice returned choice
+        and any Journal.open returned opened { identical(opened.1, tree) }
+    }
+  }
+
+  claim before io.write_stdout(_) { Journal.catch_up returned _ }
+
   choice = request.parse_choice(points.map(word => word[..]))
   settings = Settings.read(lesson)
   _ = read_attempts(lesson)  // Opening the journal would make one.

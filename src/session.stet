@@ -181,11 +181,16 @@ pub fn Session.check_branches(edit self) -> List<Finding> {
 }
 
 pub fn Session.rehearse_diverging(edit self) -> List<Rehearsal> {
+  claim @point == old @point and @live == old @live and identical(@tree, old @tree)
+
   @refresh()
   changes.rehearse_diverging(@tree, @edition.patterns)
 }
 
 pub fn Session.accept_changes(edit self, choice: Choice) -> Map<Size, Verdict> {
+  claim @point == old @point and @live == old @live
+  claim if fails { identical(@tree, old @tree) }
+
   @refresh()
   accepted = accept.accept_changes(@tree, choice, @edition.patterns)
   @tree = accepted.tree
