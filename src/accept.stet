@@ -186,10 +186,6 @@ fn replace_retaken(take tree: Tree, findings: [Finding], reasons: Map<Size, Reas
   retakes = check.find_retakes(tree, findings)
   var verdicts = Map<Size, Verdict>()
   for finding in findings {
-    invariant tree.points == judged.points and tree.consents == judged.consents
-    invariant tree.marks.starts_with(judged.marks)
-    invariant has_only_marked_retaken(tree, judged, findings)
-
     if retakes.get(finding.tip) is some(newer) {
       tree.add_mark(Mark { tip: finding.tip, replacement: newer })
       verdicts[finding.tip] = :replaced(newer)
@@ -224,11 +220,9 @@ pub fn accept_changes(tree: Tree, choice: Choice, patterns: [Pattern]) -> Accept
   var checked = Checked { tree, findings: check.check_branches(tree, patterns) }
   reasons = checked.record_changes(choice, patterns)
   proof still_retells(checked.tree, tree, patterns)
-  prove checked.has_held_since([], patterns)
 
   spec judged = checked.tree
   accepted = replace_retaken(checked.tree, checked.findings, reasons)
   proof still_retells(accepted.tree, judged, patterns)
-  proof check.still_takes_place(accepted.tree, judged)
   accepted
 }

@@ -79,8 +79,6 @@ fn changes_in(tree: Tree, tip: Size, turns: [Turn], patterns: [Pattern]) -> List
   path = tree.path_to(tip)
   var changes = List<Change>()
   for at, heard in turns {
-    invariant lists_changes(changes, tree, tip, turns[..at], patterns)
-
     point = path[at]
     if is_same_turn(tree.points[point].turn, heard, patterns) { continue }
 

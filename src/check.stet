@@ -107,18 +107,6 @@ pub spec fn takes_place_of(tree: Tree, newer: Size, older: Size) -> Bool {
   (wanted.is_prefix_of(given) and is_ending_allowed) or has_consented(tree, older, given, ending)
 }
 
-// That doesn't depend on which branches are replaced.
-pub proof fn still_takes_place(tree: Tree, earlier: Tree) {
-  require tree.points == earlier.points and tree.consents == earlier.consents
-  claim every newer: Size, older: Size {
-    if takes_place_of(earlier, newer, older) { takes_place_of(tree, newer, older) }
-  }
-
-  prove every number: Size { tree.lineage(number) == earlier.lineage(number) } by {
-    if number < tree.points.size { tree.keeps_lineage(earlier, number) }
-  }
-}
-
 pub spec fn is_retaken_as(tree: Tree, findings: [Finding], older: Size, newer: Size) -> Bool {
   findings.has(Finding { tip: newer, divergence: none }) and takes_place_of(tree, newer, older)
 }

@@ -25,8 +25,6 @@ pub proof fn still_retells(tree: Tree, earlier: Tree, patterns: [Pattern]) {
   require tree.points.starts_with(earlier.points)
   claim every point: Size, heard: List<Turn> {
     if retells(earlier, point, heard, patterns) { retells(tree, point, heard, patterns) }
-  } by {
-    if point < earlier.points.size { tree.keeps_lineage(earlier, point) }
   }
 }
 

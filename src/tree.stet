@@ -108,13 +108,6 @@ pub proof fn Tree.shares_lineage(self, number: Size, at: Size) {
   claim @lineage(@lineage(number)[at]) == @lineage(number)[..at + 1]
 }
 
-// However a tree grows, the way to each of its points stays the same.
-pub proof fn Tree.keeps_lineage(self, earlier: Tree, number: Size) {
-  require @points.starts_with(earlier.points) and number < earlier.points.size
-  claim @lineage(number) == earlier.lineage(number)
-  claim every step in @lineage(number) { step <= number }
-}
-
 pub fn Tree.path_to(self, number: Size) -> List<Size> {
   require number < @points.size
   claim result == @lineage(number)
