@@ -29,8 +29,11 @@ Type your answers. A line that starts with a colon is a command:
 |-|-|
 | `:back [COUNT]` | Takes back the last answer, or that many |
 | `:go POINT` | Goes to a point, on any branch |
-| `:tree` | Lists every point. `takeback tree LESSON` does too |
+| `:tree` | Lists the points that aren't hidden. `takeback tree LESSON` does too |
+| `:tree all` | Lists every point. `takeback tree LESSON --all` does too |
 | `:check` | Shows which branches still hold. `takeback check LESSON` does too |
+| `:diff` | Shows every change on the branches that diverge. `takeback diff LESSON` does too |
+| `:accept POINT...`, `:accept all` | Records those points' changes, or all of them, on every branch, and replaces the old branches. `takeback accept LESSON POINT...` does too |
 | `:retake [POINT]` | Gives a point's answers to the edited lesson, and records what it says now as a new branch |
 | `:retake POINT anyway` | Does the same for the last point of a branch, and saves your consent to what happens |
 | `:spares` | Lists the points where spare copies are parked |
@@ -52,6 +55,33 @@ To start an answer with a colon, type two. Now change `lait` to `citron` in exam
 A branch is retaken once one that holds has been given all of its answers, unless the last of them now ends the lesson badly. If you meant to end it like that, or sooner, say so with `:retake POINT anyway`. From then on, the branch that ends at POINT also counts as retaken by any branch that holds and has exactly the answers and the ending that this retake had. The consent is for that branch alone, and counts for nothing while no such branch holds.
 
 A branch that an edit has broken is kept as it was recorded, and the edited lesson's replies make a new one beside it. Nothing deletes a branch, so a tree only grows.
+
+## Seeing and accepting changes
+
+`check` stops at a branch's first difference, so a mended typo can hide a break further down. `diff` doesn't:
+
+    $ out/takeback diff examples/cafe
+    point 1, after "thé"
+        thé
+      - Avec du lait ?
+      + Avec du citron ?
+        >
+    1 changed, 0 not reached
+    $ out/takeback accept examples/cafe 1
+    branch 2 ("thé" "oui") is replaced by branch 5
+    1 replaced, 0 kept
+
+**`diff`** takes the branches that `check` counts as diverging, and gives each one's answers to a fresh copy, until they run out or the player ends. It prints each point whose reply fails the comparison once, in order of number. If copies disagree, the lowest branch on which the point changed decides. Points have the same change if their `-` and `+` lines are the same, and the later ones get just a line, such as `point 4, after "coffee": as point 1`. The last line counts those branches' points. It saves nothing, and exits with 1 if any point changed.
+
+**`accept`** finds the changes afresh. Each POINT names its change, wherever the same one occurs, and `all` names every change. If a POINT hasn't changed, it saves nothing and exits with 2, as it does while the lesson is being played. It records each diverging branch as `:retake` would, but nothing of one that has any of these reasons:
+
+1. `point 3 changed too`: that's its lowest point whose change you didn't name.
+2. `it needs :retake 3 anyway`: its answers can't all be given, or it now ends too badly to count as retaken.
+3. `its retake doesn't hold`, as when a second fresh copy tells another story.
+
+Then every branch that counts as retaken, even by hand or by a consent, is saved as replaced. Each branch that doesn't hold gets a line, with the branch that replaced it, or the first reason for which it's kept. It exits with 1 if any is kept. In a session, `:diff` and `:accept` print the same, and leave you at your point with your copy.
+
+**A replaced branch** isn't played, listed or counted by `check`, `diff` or `accept`, and retakes nothing. So `check` fails if the old text comes back. A point that only replaced branches go through is hidden, and trees are drawn without it, unless it's on the way to your current point. `:go` still takes a hidden point, and a new point below one makes an ordinary branch. If an accepted branch or a `:retake` ends at a hidden point, the branches through it are no longer replaced. Once a branch has been replaced, a `takeback` from before `accept` calls the saved attempts damaged.
 
 ## Your own lesson
 
@@ -93,17 +123,25 @@ The proofs cover calls that return, so they don't rule out a hang or a panic. Th
 - Only tested, against a slow model: where each hole stops, and which match wins where several overlap. Those decide whether texts that differ only in their holes are accepted. Reading takeback.json, and putting `<copy>` for a copy's folder, are only tested too.
 
 **Checking**
-- Proved: a check covers every branch. It finds that one holds only if a copy that it started told all of it again. A divergence that it finds is on that branch, and is the first that such a copy met there.
+- Proved: a check covers every branch that isn't replaced, and the rest of this list is about those. It finds that one holds only if a copy that it started told all of it again. A divergence that it finds is on that branch, and is the first that such a copy met there.
 - Proved: `check` exits with 0 only if every branch holds or was retaken, by the rule in NOTES.md or by a consent, and with 1 only if one does neither. It only passes if the lesson has just taken all of each branch's answers, apart from the branches with a consent. It never passes unless some branch holds. Playing on from a retake never undoes it.
 - Proved: a command only records a consent if it's `:retake POINT anyway`, for a POINT that ends a branch, and its retake got to its end. The consent is for that branch and that retake.
 - Only tested: that `:retake` gives the point's answers, the wording of the report, and that `check` exits with 2 only when it can't do its job.
+
+**Seeing and accepting changes**
+- Proved: each branch that's played for `diff` or `accept` is given its answers in order, for as long as the player asks. Its changes are at just the points whose replies fail the comparison. The list of changes that `diff` prints from has each such point, and no other.
+- Proved: `accept` only records the turns of a copy all of whose changes you named. That goes by the changes' `-` and `+` lines, and working those out is only tested.
+- Proved: `accept` only replaces a branch by one that takes its place, and that a copy which it started has told all of again. It removes no point and gives no consent. `:diff` and `:accept` keep your point and your copy, and an `:accept` that fails leaves the tree as it was.
+- Checked on every call, and when attempts are read: the branch that replaces another isn't replaced itself.
+- Only tested, against a model, over generated histories: which branches are played and recorded, the reasons, which branches are brought back, and that `check` never passes while a replaced branch's answers can't all be given, unless you consented for it or for one that came in its place.
+- Only tested: what's printed, the exit codes, which points are hidden, and that a power cut never leaves a branch replaced by one that wasn't saved.
 
 **Spares**
 - Proved: you never get a spare that was seen to print or end unasked, and it's looked at once more when you ask for it. `:back` and `:go` look for an edit first, and you never get a spare from before one that was found. If the look had to give up, the number of spares is set to 0, and that counts as an edit.
 - Only tested: that an edit is found, which goes by the files' change times, when the look gives up, where spares are parked, and that they're used at all.
 
 **The tree**
-- Proved: nothing in a session removes or changes a point, and each reply is recorded below the point where its answer was given. The journal is synced, with a line for each new point and consent, before the next line is read. Opening it cuts off no whole line, and nothing at all if it's damaged.
+- Proved: nothing in a session removes or changes a point, and each reply is recorded below the point where its answer was given. The journal is synced, with a line for each new point and consent, and for each branch that's replaced or brought back, before the next line is read. Opening it cuts off no whole line, and nothing at all if it's damaged.
 - Only tested: that what's saved reads back the same, including with a failing disk and power cuts.
 
 **Files**

@@ -33,6 +33,7 @@ pub const help = """
                      do that for the end of a branch, and accept what happens in its place
     :spares          list the points where spare copies are parked
     :quit            end the session (so does Ctrl-D)
+  A replaced branch isn't checked or listed. :go still takes its points, and :retake can bring it back.
 
   """
 

@@ -296,4 +296,10 @@ def test_two_accepts_at_once_replace_each_branch_once():
     has(run("check", folder), "3 holding, 0 diverging, 0 retaken")
 
 
+def test_help_describes_the_commands():
+    output = play(lesson(MENDED), ":help")
+    for words in [":diff ", ":accept POINT...", ":accept all", ":tree all", "A replaced branch"]:
+        has(output, words)
+
+
 run_tests(globals())
