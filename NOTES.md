@@ -1,8 +1,7 @@
 # Notes
 
 ## Open questions
-- Should `accept all` also name changes that `diff` couldn't show? Accepting one branch can bring back replaced ones that have changes of their own. For now it doesn't name those, so such a branch is kept, with `point 3 changed too`, and the next `diff` shows why.
-- A retake can end in the middle of older branches. If none of those holds, `accept` says `its retake doesn't hold`, and brings none of them back, since it's to record nothing then. `:retake` does bring them back. Should `accept` too?
+- Should a prompt also end the reply of a player that isn't listening? A reply is to be over as soon as it ends with the prompt, but rule 6 has to hold too, so for now the prompt only takes the place of the silence. A player that prints it and then sleeps, computes or exits is still replying, and one that only glances at the terminal between sleeps is still stopped for taking too long.
 
 ## Rules that must always hold
 1. I get control at an earlier point only if every replayed reply matched the recorded one, apart from the text that I declared variable. If one didn't, I stay where I was.
@@ -14,6 +13,8 @@
 7. `check` never passes while a branch's answers can't all be given, unless I said that I meant it for that branch or one that replaced it.
 8. `accept` records nothing of a branch with a change that I didn't name.
 9. A branch is only replaced once another, which has just held and takes its place, is saved. Nothing is deleted, and saved attempts still open.
+10. A lesson with no prompt has its replies ended only by a sure wait, silence, the player's end or a limit.
+11. The prompt hides nothing. It and the sequences that are skipped in looking for it stay in the recorded reply, and are compared byte for byte.
 
 ## Other rules
 - Points are numbered from 0 in the order of recording, and a branch is named by its last point.
@@ -24,11 +25,15 @@
 - If copies disagree about a point, naming it names the change that `diff` shows. A branch whose own copy had another change there isn't recorded, and its reason is `its retake doesn't hold`.
 - A consent lets `accept` record a branch that now ends badly at its last answer, but not one whose answers can't all be given. That one is still replaced once a branch like its consent's retake holds.
 - `accept` says that a point hasn't changed if `diff` wouldn't list it, even if there's no such point. If there are several, it names the first that I gave.
+- `accept all` names only the changes that `diff` would show. A branch that it brings back with another change is kept, with `point 3 changed too`, and the next `diff` shows why.
+- If a retake ends in the middle of hidden branches and none of those holds, `accept` says `its retake doesn't hold`, and brings none back. `:retake` does bring them back.
 - A branch that `accept` brings back is checked at once. If it diverges, it's treated like the others, after them.
 - Typing a replaced branch's answers again doesn't bring it back.
 - An edit, even to takeback.json, takes effect at the next `:back`, `:go`, `:retake`, `:check`, `:diff` or `:accept`. Until then the live copy keeps its files. An edit to anything that can be reached from the lesson's folder, by going into folders and along links, retires the spares. So does one that has been undone, as long as it leaves a new change time on a file or a folder that can be reached. An edit to any other file doesn't.
 - Spares are parked at the point before the current one, then at the nearest forks above it, and then at the other points above it. One that prints or ends while it's parked is dropped.
 - What the player prints while it's waiting is shown at once and recorded as the start of its next reply, with a warning that the turn may not replay.
+- The prompt is looked for in what the player has printed since its last answer, before `<copy>` is put for its folder. So one that it printed unasked doesn't end its next reply. Nor does one that's inside or before a sequence whose last byte hasn't come.
+- The control characters that a prompt can't have are U+0000 to U+001F, which include tab, and U+007F to U+009F.
 - The processes that a player leaves behind when it exits have `quiet_ms` to finish, and are then killed. What they print is part of its last reply. So that they last that long, a player starts with SIGHUP ignored, as under nohup.
 - An answer is UTF-8, of at most 4,095 bytes (a terminal's limit), with no control character but tab.
 - The path of a copy's own folder is recorded as `<copy>`, so it needn't be declared variable.
