@@ -2,6 +2,7 @@
 import printf
 import unicode
 import ./story { Ending, Turn }
+import ./styles
 import ./tree { Tree }
 
 const answer_columns = 24
@@ -21,16 +22,8 @@ pub fn describe_ending(ending: Ending) -> Text {
   }
 }
 
-// Drops the sequences that set colors or move the cursor.
 fn without_styles(text: Str) -> Text {
-  var plain = "", rest = text
-  while rest.cut_text("\u{1b}[") is (before, some(sequence)) {
-    plain.add(before)
-    final_byte = sequence.bytes.find_where(byte => byte is '@'..='~') else return plain
-    rest = sequence[final_byte + 1..]
-  }
-
-  plain + rest
+  styles.strip(text).plain.into_text() else panic("a sequence begins and ends with ASCII")
 }
 
 pub fn one_line(text: Str, columns: Int) -> Text {
