@@ -1,6 +1,7 @@
 // A lesson's takeback.json, which says how to run its player.
 import io
 import json { Json }
+import ./prompt { Prompt }
 import ./trouble { Trouble }
 import ./variable { Pattern }
 
@@ -11,6 +12,7 @@ data SettingsFile is Json {
   player: CommandLine,
   variable: List<Text> = [],
   spares: Size = 3,
+  prompt: Prompt?,
   quiet_ms: Positive = 300,
   timeout_seconds: Positive = 30,
   max_reply_bytes: Size = 1 << 20,
@@ -21,6 +23,7 @@ pub data Settings {
   player: CommandLine,
   patterns: List<Pattern>,
   spare_count: Size,
+  prompt: Prompt?,
   quiet: Duration,    // the silence that ends a reply, if the player may or may not be waiting
   timeout: Duration,  // the longest that a reply may take
   max_reply_bytes: Size,
@@ -39,6 +42,7 @@ fn parse(contents: [u8]) -> Settings {
     player: file.player,
     patterns: file.variable.map(source => parse_pattern(source)),
     spare_count: file.spares,
+    prompt: file.prompt,
     quiet: Duration.from_ms(file.quiet_ms),
     timeout: Duration.from_seconds(file.timeout_seconds),
     max_reply_bytes: file.max_reply_bytes,
