@@ -6,6 +6,7 @@ import tasks
 import ./activity { Thread }
 import ./launcher
 import ./players { News }
+import ./prompt { ends_with_prompt }
 import ./settings { Settings }
 import ./story { Answer, Ending, Reply }
 import ./syscalls { Processor }
@@ -15,6 +16,9 @@ import ./warden { Warden }
 // This stands for the copy's folder in a reply, since no two copies have the same one.
 const folder_placeholder = "<copy>"
 
+// What shows that a player which is listening has finished its reply.
+type Cue = sure_wait | silence | prompt
+
 pub type Player {
   child: exec.Child,
   terminal: net.ConnId,
@@ -22,7 +26,8 @@ pub type Player {
   folder: Path,
   settings: Settings,
   processor: Processor?,
-  text: List<u8> = [],  // all that it has printed since its last reply ended
+  text: List<u8> = [],     // all that it has printed since its last reply ended
+  unasked_size: Size = 0,  // how much of that came before its answer was sent
   is_replying: Bool = true,
   asked_at: MonotonicTime,
   active_at: MonotonicTime,         // when it was last seen to print or to be busy
@@ -78,6 +83,7 @@ pub fn Player.start(folder: Path, settings: Settings, processor: Processor?) -> 
 
 pub fn Player.send(edit self, answer: Answer) {
   @is_replying = true
+  @unasked_size = @text.size
   @asked_at = Clock.monotonic()
   @active_at = @asked_at
 
@@ -100,31 +106,43 @@ spec fn has_seen_a_reader() -> Bool {
   }
 }
 
-fn Player.is_asking(edit self) -> Bool {
-  claim if result { has_seen_a_reader() }
+// Call this once it has been seen to listen. That look only counts if it came after the prompt, and
+// nothing else had been printed by then.
+fn Player.has_stopped_at_prompt(edit self) -> Bool {
+  prompt = @settings.prompt else return false
+  known_size = @text.size
+  @drain()
+  @text.size == known_size
+    and @text.size <= @settings.max_reply_bytes
+    and ends_with_prompt(@text[@unasked_size..], prompt)
+}
+
+fn Player.find_cue(edit self) -> Cue? {
+  claim if result is not none { has_seen_a_reader() }
 
   pid = Exec.pid(@child)
   threads = activity.observe(pid, @processor) else []
   readers = threads.filter(thread => thread.role is :reading | :listening)
-  is_asking = match activity.judge(threads) {
+  cue: Cue? = match activity.judge(threads) {
     :busy => {
       @active_at = Clock.monotonic()
-      false
+      none
     }
 
     // The terminal passes an answer on a moment after it's written, so readers that haven't woken
     // since the last reply are still waiting for that one.
-    :waiting | :maybe_waiting if readers == @last_readers => false
+    :waiting | :maybe_waiting if readers == @last_readers => none
 
     // One thread can wake another while they're being read, so it takes two observations to know
     // that all were asleep at once.
-    :waiting => activity.observe(pid, @processor) == threads
-    :maybe_waiting => Clock.monotonic() - @active_at >= @settings.quiet
+    :waiting => if activity.observe(pid, @processor) == threads { :sure_wait } else { none }
+    :maybe_waiting if Clock.monotonic() - @active_at >= @settings.quiet => :silence
+    :maybe_waiting => if @has_stopped_at_prompt() { :prompt } else { none }
   }
 
-  if is_asking { @last_readers = readers }
+  if cue is not none { @last_readers = readers }
 
-  is_asking
+  cue
 }
 
 fn Player.exit_status(self) -> Ending {
@@ -154,7 +172,8 @@ fn Player.find_ending(edit self) -> Ending? {
     @exit_status()
   } else if not @is_replying {
     none
-  } else if @is_asking() {
+  } else if @find_cue() is some(cue) {
+    if cue is :prompt { return :asks }  // Whatever it prints from now on is part of its next reply.
     :asks
   } else if Clock.monotonic() - @asked_at >= @settings.timeout {
     :timed_out
