@@ -9,6 +9,7 @@ import ./players { News }
 import ./prompt { ends_with_prompt }
 import ./settings { Settings }
 import ./story { Answer, Ending, Reply }
+import ./styles { Stripped }
 import ./syscalls { Processor }
 import ./trouble { Interrupted, Trouble }
 import ./warden { Warden }
@@ -26,12 +27,15 @@ pub type Player {
   folder: Path,
   settings: Settings,
   processor: Processor?,
-  text: List<u8> = [],     // all that it has printed since its last reply ended
-  unasked_size: Size = 0,  // how much of that came before its answer was sent
+  text: List<u8> = [],  // all that it has printed since its last reply ended
   is_replying: Bool = true,
   asked_at: MonotonicTime,
   active_at: MonotonicTime,         // when it was last seen to print or to be busy
   last_readers: List<Thread> = [],  // the threads that were waiting when its last reply ended
+  // The prompt is looked for in `searched`, which stands for the part of `text` from when the
+  // answer was sent up to `searched_to`. It's kept so that a long reply is only gone through once.
+  searched: Stripped = Stripped.new(),
+  searched_to: Size = 0,
 }
 
 // Every copy gets the same kind of terminal, so that a story doesn't depend on the designer's.
@@ -83,7 +87,8 @@ pub fn Player.start(folder: Path, settings: Settings, processor: Processor?) -> 
 
 pub fn Player.send(edit self, answer: Answer) {
   @is_replying = true
-  @unasked_size = @text.size
+  @searched = Stripped.new()
+  @searched_to = @text.size
   @asked_at = Clock.monotonic()
   @active_at = @asked_at
 
@@ -110,11 +115,12 @@ spec fn has_seen_a_reader() -> Bool {
 // nothing else had been printed by then.
 fn Player.has_stopped_at_prompt(edit self) -> Bool {
   prompt = @settings.prompt else return false
-  known_size = @text.size
+  @searched.add(@text[@searched_to..])
+  @searched_to = @text.size
+  if not ends_with_prompt(@searched, prompt) { return false }
+
   @drain()
-  @text.size == known_size
-    and @text.size <= @settings.max_reply_bytes
-    and ends_with_prompt(@text[@unasked_size..], prompt)
+  @text.size == @searched_to and @text.size <= @settings.max_reply_bytes
 }
 
 fn Player.find_cue(edit self) -> Cue? {

@@ -12,30 +12,26 @@ test "any other escape is kept" {
 }
 
 test "a sequence that hasn't ended is dropped, and noticed" {
-  expect strip(each("a\u{1b}[", "a\u{1b}[m\u{1b}[> "))
-    == Stripped { plain: ['a'], is_mid_sequence: true }
+  stripped = strip(each("a\u{1b}[", "a\u{1b}[m\u{1b}[> "))
+  expect stripped.plain == ['a'] and stripped.is_mid_sequence()
 }
 
-// Reads a byte at a time, as a terminal would.
-fn slow_strip(text: [u8]) -> Stripped {
-  var shown = List<u8>(), is_mid_sequence = false
-  for at, byte in text {
-    if is_mid_sequence {
-      is_mid_sequence = byte < '@' or byte > '~'
-    } else if byte == '[' and text.get(at - 1) == 27 {
-      _ = shown.pop()
-      is_mid_sequence = true
-    } else {
-      shown.push(byte)
-    }
-  }
-
-  Stripped { plain: shown, is_mid_sequence }
+// Cuts the sequences out of a whole text. Also returns whether the last one has no end.
+fn slow_strip(text: [u8]) -> (List<u8>, Bool) {
+  (before, some(sequence)) = text.cut_bytes("\u{1b}[") else return (copy text, false)
+  final_byte = sequence.find_where(byte => '@' <= byte <= '~') else return (copy before, true)
+  (after, is_mid_sequence) = slow_strip(sequence[final_byte + 1..])
+  (concat([before, after]), is_mid_sequence)
 }
 
 const telling_bytes: [u8; 8] = [27, '[', '?', '@', '~', 127, '\n', 0xc3]
 
-test "any text is stripped as a terminal would read it" (picks: List<u8>) {
-  text = picks.map(pick => telling_bytes[pick % 8])
-  expect strip(text) == slow_strip(text)
+test "any text loses just its sequences, however it's divided" (picks: List<List<u8>>) {
+  var stripped = Stripped.new(), whole = List<u8>()
+  for piece_picks in picks {
+    piece = piece_picks.map(pick => telling_bytes[pick % 8])
+    stripped.add(piece)
+    whole.extend(piece)
+    expect (stripped.plain, stripped.is_mid_sequence()) == slow_strip(whole)
+  }
 }

@@ -40,6 +40,19 @@ def test_the_longest_replies():
     has(run("accept", folder, "all"), "1 replaced, 0 kept")
 
 
+def test_a_prompt_after_a_long_reply_that_comes_in_many_pieces():
+    # This takes a few seconds, and would time out if each piece had the whole reply searched again.
+    source = """
+import os, select
+for _ in range(2000):
+    os.write(1, b"\\x1b[1mword\\x1b[m line\\n" * 1500); select.select([0], [], [], 0.002)
+os.write(1, b"> "); select.select([0], [], [], 600)
+"""
+    folder = lesson(source, [PYTHON], prompt="> ", quiet_ms=3_600_000, max_reply_bytes=10**8, timeout_seconds=60)
+    output = play(folder)
+    same((len(output), output[-8:]), (51_000_003, "line\n> \n"))
+
+
 def test_a_lesson_with_many_files():
     folder = lesson("ls cards | wc -l; read line; read line")
     os.mkdir(f"{folder}/cards")
