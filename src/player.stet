@@ -98,6 +98,8 @@ pub fn Player.send(edit self, answer: Answer) {
 
 // Reads all that it has printed, or enough to know that it's too much.
 fn Player.drain(edit self) {
+  claim @text.starts_with(old @text)
+
   while @text.size <= @settings.max_reply_bytes {
     :ok(count) = Net.read_some(@terminal, edit @text, 1 << 16) else return
     if count == 0 { return }
@@ -109,6 +111,13 @@ spec fn has_seen_a_reader() -> Bool {
   any activity.observe returned seen {
     seen is some(threads) and threads.any(thread => thread.role is :reading | :listening)
   }
+}
+
+// Whether all that it has printed has been searched, and ends with a declared prompt.
+spec fn Player.is_at_prompt(self) -> Bool {
+  @settings.prompt is some(prompt)
+    and @searched_to == @text.size
+    and ends_with_prompt(@searched, prompt)
 }
 
 // Call this once it has been seen to listen. That look only counts if it came after the prompt, and
@@ -125,6 +134,14 @@ fn Player.has_stopped_at_prompt(edit self) -> Bool {
 
 fn Player.find_cue(edit self) -> Cue? {
   claim if result is not none { has_seen_a_reader() }
+
+  // It's only spared the silence if it's surely waiting, or has stopped at a declared prompt.
+  claim match result {
+    some(:sure_wait) => activity.judge returned :waiting
+    some(:silence) => any Clock.monotonic returned now { now - @active_at >= @settings.quiet }
+    some(:prompt) => @is_at_prompt()
+    none => true
+  }
 
   pid = Exec.pid(@child)
   threads = activity.observe(pid, @processor) else []
@@ -173,6 +190,10 @@ fn Player.find_ending(edit self) -> Ending? {
     }
   }
 
+  // A prompt lifts no limit, and nothing is added to a reply that it has ended.
+  claim if succeeds and @text.size > @settings.max_reply_bytes { result is some(:too_long) }
+  claim if Player.find_cue returned some(:prompt) { @is_at_prompt() }
+
   @drain()
   ending: Ending? = if Exec.has_ended(@child) {
     @exit_status()
@@ -194,6 +215,15 @@ fn Player.find_ending(edit self) -> Ending? {
 pub fn Player.poll(edit self) -> News {
   claim if succeeds {
     last Player.find_ending returned found and found == result.reply?.ending
+  }
+
+  // A reply has all the text that was read for it, so a prompt hides none of that.
+  claim if succeeds {
+    heard = old @text + result.text
+    match result.reply {
+      some(reply) => reply.text == heard.replace(@folder.display(), folder_placeholder)
+      none => @text == heard
+    }
   }
 
   known_size = @text.size
