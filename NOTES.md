@@ -33,6 +33,7 @@
 - Spares are parked at the point before the current one, then at the nearest forks above it, and then at the other points above it. One that prints or ends while it's parked is dropped.
 - What the player prints while it's waiting is shown at once and recorded as the start of its next reply, with a warning that the turn may not replay.
 - The prompt is looked for in what the player has printed since its last answer, before `<copy>` is put for its folder. So one that it printed unasked doesn't end its next reply. Nor does one that's inside or before a sequence whose last byte hasn't come.
+- The echo of an answer is never taken for the prompt. So a reply that's so far only the answer, or the start of it, ends as it would with no prompt.
 - The control characters that a prompt can't have are U+0000 to U+001F, which include tab, and U+007F to U+009F.
 - The processes that a player leaves behind when it exits have `quiet_ms` to finish, and are then killed. What they print is part of its last reply. So that they last that long, a player starts with SIGHUP ignored, as under nohup.
 - An answer is UTF-8, of at most 4,095 bytes (a terminal's limit), with no control character but tab.

@@ -29,6 +29,7 @@ pub type Player {
   processor: Processor?,
   text: List<u8> = [],  // all that it has printed since its last reply ended
   is_replying: Bool = true,
+  answer: Answer = "",  // the last that it was sent
   asked_at: MonotonicTime,
   active_at: MonotonicTime,         // when it was last seen to print or to be busy
   last_readers: List<Thread> = [],  // the threads that were waiting when its last reply ended
@@ -87,6 +88,7 @@ pub fn Player.start(folder: Path, settings: Settings, processor: Processor?) -> 
 
 pub fn Player.send(edit self, answer: Answer) {
   @is_replying = true
+  @answer = answer
   @searched = Stripped.new()
   @searched_to = @text.size
   @asked_at = Clock.monotonic()
@@ -127,6 +129,9 @@ fn Player.has_stopped_at_prompt(edit self) -> Bool {
   @searched.add(@text[@searched_to..])
   @searched_to = @text.size
   if not ends_with_prompt(@searched, prompt) { return false }
+
+  // An answer may have the prompt in it, and its echo may come in pieces.
+  if @answer.bytes.starts_with(@searched.plain) { return false }
 
   @drain()
   @text.size == @searched_to and @text.size <= @settings.max_reply_bytes

@@ -108,6 +108,22 @@ def test_the_echo_of_an_answer_is_not_a_prompt():
     has(play(prompted(source), "a > "), "Well?\n> ")
 
 
+def test_nor_is_an_echo_that_has_only_partly_come():
+    source = "stty -echo; printf '> '; read -t 600; printf 'a > '; read -t 0.3; printf 'b\\nWell?\\n> '; read -t 600"
+    same(play(prompted(source), "a > b"), "> a > b\nWell?\n> \n")
+
+    # The terminal echoes a long answer in pieces, and this player's timer wakes it in between.
+    source = """
+import os, select
+while os.write(1, b"ok\\n> "):
+    while not select.select([0], [], [], 0.001)[0]: pass
+    os.read(0, 9999)
+"""
+    answers = ["> " * 2047] * 300
+    output = play(prompted(source, [PYTHON]), *answers)
+    assert output == "ok\n> " + "".join(f"{answer}\nok\n> " for answer in answers) + "\n"
+
+
 def test_a_prompt_that_came_unasked_does_not_end_the_next_reply():
     source = """
 stty -echo; printf 'Name?\\n> '; read -t 2; printf 'Still there?\\n> '; read -t 600
