@@ -98,11 +98,18 @@ pub fn Player.send(edit self, answer: Answer) {
   _ = tasks.limit_waits(@settings.timeout, () => Net.write(@terminal, "{answer}\r"))
 }
 
+// Whether this text has all that was read from the terminal, during the function that asks.
+spec fn has_all_that_was_read(text: [u8]) -> Bool {
+  every Net.read_some(_, read_so_far) returned _ { text.starts_with(read_so_far) }
+}
+
 // Reads all that it has printed, or enough to know that it's too much.
 fn Player.drain(edit self) {
-  claim @text.starts_with(old @text)
+  claim @text.starts_with(old @text) and has_all_that_was_read(@text)
 
   while @text.size <= @settings.max_reply_bytes {
+    invariant @text.starts_with(old @text) and has_all_that_was_read(@text)
+
     :ok(count) = Net.read_some(@terminal, edit @text, 1 << 16) else return
     if count == 0 { return }
     @active_at = Clock.monotonic()
@@ -195,6 +202,9 @@ fn Player.find_ending(edit self) -> Ending? {
     }
   }
 
+  claim if succeeds and result is some(:asks) { Player.find_cue returned some(_) }
+  claim @text.starts_with(old @text) and has_all_that_was_read(@text)
+
   // A prompt lifts no limit, and nothing is added to a reply that it has ended.
   claim if succeeds and @text.size > @settings.max_reply_bytes { result is some(:too_long) }
   claim if Player.find_cue returned some(:prompt) { @is_at_prompt() }
@@ -229,6 +239,10 @@ pub fn Player.poll(edit self) -> News {
       some(reply) => reply.text == heard.replace(@folder.display(), folder_placeholder)
       none => @text == heard
     }
+  }
+
+  claim if succeeds and result.reply?.ending != :too_long {
+    has_all_that_was_read(old @text + result.text)
   }
 
   known_size = @text.size
