@@ -92,6 +92,7 @@ A lesson is a folder with a takeback.json in it. Its attempts are saved beside t
 | `player` | | The program and its arguments. It starts in a copy of the folder, so name the lesson's files by relative paths |
 | `variable` | `[]` | Patterns for the text that may differ between runs |
 | `spares` | 3 | How many spare copies to park |
+| `prompt` | `null` | Fixed text, such as `"> "`, that ends a reply with no wait for silence |
 | `quiet_ms` | 300 | The silence that ends a reply, if it's unclear whether the player is waiting. Processes that outlive the player get this long to finish |
 | `timeout_seconds` | 30 | The longest that a reply may take, before the player is stopped |
 | `max_reply_bytes` | 1048576 | The most that a reply may hold, before the player is stopped |
@@ -105,7 +106,13 @@ Spares don't expire, so a player that times its answers counts the time that one
 
 **Variable text.** A pattern is fixed text with holes, and matches anywhere in a line. `{digits}` stands for digits, `{word}` for anything but a space, and `{text}` for anything. A hole stops as soon as the rest of the pattern fits, or takes all that it can if it comes last. So for "took 1.25s.", write `took {word}s.`, since `took {word}.` would stop at the first dot. Write `{{` for a brace. Everything else has to match byte for byte, including colors and how the player ended.
 
-**Where a reply ends.** No prompt has to be declared. `takeback` asks the kernel what each of the player's threads is blocked on, so a pause doesn't end a reply. But a player that listens to the terminal while it also has a timeout, a timerfd, a socket, another terminal, or another thread or process at work is judged by silence. If it pauses like that, as a Node player may with readline open, set `quiet_ms` above its longest pause, and below `timeout_seconds`. A timer that sends a signal, such as `alarm`, can't be seen, so a player that reads while one is running counts as waiting. Silence alone ends no reply, so a player that only glances at the terminal between sleeps is stopped for taking too long. A reply that passes `timeout_seconds` or `max_reply_bytes` is recorded as ending that way. Answers are whole lines, so full-screen players aren't supported.
+**Where a reply ends.** No prompt has to be declared. `takeback` asks the kernel what each of the player's threads is blocked on, so a pause doesn't end a reply. But a player that listens to the terminal while it also has a timeout, a timerfd, a socket, another terminal, or another thread or process at work is judged by silence. If it pauses like that, as a Node player may with readline open, set `quiet_ms` above its longest pause, and below `timeout_seconds`, and declare its prompt so that you needn't wait that long. A timer that sends a signal, such as `alarm`, can't be seen, so a player that reads while one is running counts as waiting. Silence alone ends no reply, so a player that only glances at the terminal between sleeps is stopped for taking too long. A reply that passes `timeout_seconds` or `max_reply_bytes` is recorded as ending that way. Answers are whole lines, so full-screen players aren't supported.
+
+**The prompt.** With `"prompt": "> "`, a reply is over as soon as it ends with that text and the player is listening, with no wait for silence. That goes for every copy, including spares and those of `check`, `diff` and `accept`.
+- It's fixed text, with no holes, and may be the end of a longer line, such as `Name> `. It can't be empty, or have a control character in it.
+- Sequences that set colors or move the cursor are skipped in looking for it. Each is ESC, `[`, and everything up to the next byte from `@` to `~`, with that byte. They and the prompt stay in the recorded reply, and are compared like the rest of it.
+- A prompt with anything else after it, even a line break, ends nothing, and nor does one in the echo of your answer. A reply that doesn't end with the prompt ends as it would without one, so keep `quiet_ms` above the player's longest pause.
+- Choose text that the player never pauses after while it's listening. That would end the reply whatever `quiet_ms` is, and the rest would come unasked.
 
 **Files.** Each copy has its own lesson folder, `HOME` and `TMPDIR`, and can't create, write, rename or remove a file anywhere else, or change one's mode, owner, times or attributes. Even /tmp and /dev/shm are closed to it, and Python's multiprocessing needs the latter. That doesn't cover what a server or another program saves for it. Nor is it a defense against a hostile player, which could swap a link while its `chmod` is being checked, or set an attribute through io_uring, which isn't refused. Rarely, a `chmod` or a `touch` fails with EINTR, if a signal arrives while it's being checked (4 calls in 50,000, at 100 signals a second). With `"confine": false`, whatever a player changes outside its copy is shared by all branches. You need that on older kernels, for a player that uses /dev/shm, and in a container that has a seccomp listener of its own.
 
@@ -150,6 +157,9 @@ The proofs cover calls that return, so they don't rule out a hang or a panic. Th
 
 **Where a reply ends**
 - Proved: only once a thread of the player has been judged to be listening, the player has ended, or the reply has passed a limit.
-- Only tested, with real players: judging a thread from /proc, and the wait for silence.
+- Proved: a player that may only be pausing is taken to be asking only once `quiet_ms` has passed since it was last seen to be active, or once a prompt that you declared has been found. A prompt doesn't lift `max_reply_bytes`.
+- Proved: a reply within that limit has all of the text that was read for it, with `<copy>` for its folder. So neither the prompt nor a sequence is left out.
+- Only tested: finding the prompt, where the skipping of sequences is compared with a slow model, and refusing a bad one.
+- Only tested, with real players: judging a thread from /proc, noticing that it's active, and that a prompt does end a reply at once.
 
 The scripts in test/ run without root's right to ignore a file's mode. They also check that no process or copy is left behind. Generated sessions are compared with a model, and run with copies that fail at any time.
