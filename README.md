@@ -118,37 +118,40 @@ Spares don't expire, so a player that times its answers counts the time that one
 
 ## What's proved, and what's only tested
 
-The proofs cover calls that return, so they don't rule out a hang or a panic. They assume that the C in src/kernel.c and src/warden.c behaves.
+The proofs cover calls that return, so they don't rule out a hang or a panic. They assume that the C in src/kernel.c and src/warden.c behaves. Reading your settings from takeback.json is only tested.
+
+The proofs take each reply as it was heard, and it isn't proved that the player had finished it. If a reply is ended too soon, an unchanged lesson may diverge, and a change in the rest of a branch's last reply is missed. REVIEWS.md has cases of both.
 
 **Going back**
 - Proved: `:back` tries for the point that many answers above yours, and `:go` for the point that you named. If that succeeds, the copy that has control has given every turn on the way there, and each passed the comparison with the recorded one. Otherwise you keep your point and your copy.
-- Proved: a point that exists is only refused if the lesson can't be read or run, a signal comes, or a fresh copy that was given the recorded answers gives a reply that fails the comparison. The point that's reported is the first at which it did.
+- Proved: a point that exists is only refused if the lesson can't be read or run, a signal comes, or a fresh copy fails the comparison when it's given the recorded answers. You're told the first point at which it failed.
 - Only tested: reading a typed line as a command, and what's printed.
 
 **The comparison**
 - Proved: it requires the same answer, the same ending, and texts that differ only in what fills the holes of your patterns, as you wrote them. It never hides a line that was added or lost, or a change to a reply in which no pattern occurs. It accepts an identical turn.
-- Only tested, against a slow model: where each hole stops, and which match wins where several overlap. Those decide whether texts that differ only in their holes are accepted. Reading takeback.json, and putting `<copy>` for a copy's folder, are only tested too.
+- Only tested, against a slow model: where each hole stops, and which match wins where several overlap. Those decide whether texts that differ only in their holes are accepted.
 
 **Checking**
-- Proved: a check covers every branch that isn't replaced, and the rest of this list is about those. It finds that one holds only if a copy that it started told all of it again. A divergence that it finds is on that branch, and is the first that such a copy met there.
-- Proved: `check` exits with 0 only if every branch holds or was retaken, by the rule in NOTES.md or by a consent, and with 1 only if one does neither. It only passes if the lesson has just taken all of each branch's answers, apart from the branches with a consent. It never passes unless some branch holds. Playing on from a retake never undoes it.
+- Proved: a check covers every branch that isn't replaced, and the rest of this list is about those. A branch only holds if a fresh copy has just told all of it again. If it diverges, you get the first point on it where a fresh copy failed the comparison.
+- Proved: `check` exits with 0 only if every branch holds or was retaken, by the rule in NOTES.md or by a consent, and with 1 only if some branch is neither. It only passes if the lesson has just taken all of each branch's answers, apart from the branches with a consent. It never passes unless some branch holds. Playing on from a retake doesn't undo it, as long as the longer branch holds.
 - Proved: a command only records a consent if it's `:retake POINT anyway`, for a POINT that ends a branch, and its retake got to its end. The consent is for that branch and that retake.
 - Only tested: that `:retake` gives the point's answers, the wording of the report, and that `check` exits with 2 only when it can't do its job.
 
 **Seeing and accepting changes**
-- Proved: each branch that's played for `diff` or `accept` is given its answers in order, for as long as the player asks. Its changes are at just the points whose replies fail the comparison. The list of changes that `diff` prints from has each such point, and no other.
-- Proved: `accept` only records the turns of a copy all of whose changes you named. That goes by the changes' `-` and `+` lines, and working those out is only tested.
-- Proved: `accept` only replaces a branch by one that takes its place, and that a copy which it started has told all of again. It removes no point and gives no consent. `:diff` and `:accept` keep your point and your copy, and an `:accept` that fails leaves the tree as it was.
-- Checked on every call, and when attempts are read: the branch that replaces another isn't replaced itself.
+- Proved: each branch that's played for `diff` or `accept` is given its answers in order, for as long as the player asks. The points that are found to have changed are exactly those whose replies fail the comparison.
+- Proved: `accept` only records what a copy said if you named each of its changes. Changes are told apart by their `-` and `+` lines. Working those out is only tested, and they miss a change from variable text to its pattern's own spelling, such as `{digits}`.
+- Proved: `accept` only replaces a branch by one that counts as its retake, and that has just held in a fresh copy. It removes no point and gives no consent. `:diff` and `:accept` keep your point and your copy, and an `:accept` that fails leaves the tree as it was.
+- Checked on every call, and when attempts are read: a branch is never replaced by one that's already replaced.
 - Only tested, against a model, over generated histories: which branches are played and recorded, the reasons, which branches are brought back, and that `check` never passes while a replaced branch's answers can't all be given, unless you consented for it or for one that came in its place.
 - Only tested: what's printed, the exit codes, which points are hidden, and that a power cut never leaves a branch replaced by one that wasn't saved.
 
 **Spares**
-- Proved: you never get a spare that was seen to print or end unasked, and it's looked at once more when you ask for it. `:back` and `:go` look for an edit first, and you never get a spare from before one that was found. If the look had to give up, the number of spares is set to 0, and that counts as an edit.
-- Only tested: that an edit is found, which goes by the files' change times, when the look gives up, where spares are parked, and that they're used at all.
+- Proved: you never get a spare that was seen to print or end unasked, and it's looked at once more when you ask for it. `:back` and `:go` look for an edit first, and you never get a spare from before one that was found. If the lesson's links lead to too much to look through, that counts as an edit, and the number of spares is set to 0.
+- Only tested: that an edit is found, which goes by the files' change times, what counts as too much, where spares are parked, and that they're used at all.
 
 **The tree**
-- Proved: nothing in a session removes or changes a point, and each reply is recorded below the point where its answer was given. The journal is synced, with a line for each new point and consent, and for each branch that's replaced or brought back, before the next line is read. Opening it cuts off no whole line, and nothing at all if it's damaged.
+- Proved: nothing in a session removes or changes a point, and the reply to each answer that you type is recorded below the point where you gave it.
+- Proved: before your next line is read, the saved attempts are synced to the disk, with a line for each new point and consent, and for each branch that's replaced or brought back. Opening them only cuts off what comes after their last line break, and nothing at all if they're damaged.
 - Only tested: that what's saved reads back the same, including with a failing disk and power cuts.
 
 **Files**
@@ -156,10 +159,10 @@ The proofs cover calls that return, so they don't rule out a hang or a panic. Th
 - Only tested, with real players: that it's told to, that the restrictions keep branches and the lesson apart, and that a copy has the lesson's files and links. The kernel and src/warden.c enforce them at run time.
 
 **Where a reply ends**
-- Proved: only once a thread of the player has been judged to be listening, the player has ended, or the reply has passed a limit.
-- Proved: a player that may only be pausing is taken to be asking only once `quiet_ms` has passed since it was last seen to be active, or once a prompt that you declared has been found. A prompt doesn't lift `max_reply_bytes`.
-- Proved: a reply within that limit has all of the text that was read for it, with `<copy>` for its folder. So neither the prompt nor a sequence is left out.
+- Proved: a reply only ends once the player is judged to be listening, has ended, or has passed a limit.
+- Proved: a player that's judged to be listening, but not surely waiting, is only taken to be asking after `quiet_ms` with no sign of activity, or at a prompt that you declared. A prompt doesn't lift `max_reply_bytes`.
+- Proved: a reply within that limit keeps all that had been read when it ended, including the prompt and any sequences, with `<copy>` for its folder. A sequence that comes just after the prompt may not have been read by then.
 - Only tested: finding the prompt, where the skipping of sequences is compared with a slow model, and refusing a bad one.
-- Only tested, with real players: judging a thread from /proc, noticing that it's active, and that a prompt does end a reply at once.
+- Only tested, with real players: judging whether the player is listening or surely waiting, noticing that it's active, and that a prompt does end a reply at once. A player that reads with an `alarm`, or with the terminal's own timeout (`stty time`), is wrongly judged to be surely waiting.
 
 The scripts in test/ run without root's right to ignore a file's mode. They also check that no process or copy is left behind. Generated sessions are compared with a model, and run with copies that fail at any time.
