@@ -67,3 +67,58 @@ README.md or NOTES.md allows each of these. I tried them, and they could hurt a 
 - **After an edit to a player that's installed elsewhere**, `:back` hands over a spare of the old one, and goes on recording its replies.
 - **A player with a fixed port** can't go back, and the refusal suggests a `:retake`, which would record its crash. One that uses Python's multiprocessing can't start while it's confined.
 - **A tab or an ESC that's pasted into the prompt**, and not escaped, is refused as a JSON syntax error at some byte. The ticket asks for the word `prompt` in the message.
+
+## 2027-01-07, at a2d39e9
+
+I looked where the review above didn't: long sessions with time to think, a busy machine, suspending `takeback`, and players in Java, Perl and Tcl. Node still wasn't tried. I found four more bugs, and have numbered them on from those above. The machine has four cores.
+
+These went as they should: sqlite3, bc, ed, gdb and an interactive bash as players; players that read one key or a password, close and reopen their terminal, or end with `kill 0`; takeback.json, .takeback or the journal as a link; a `TMPDIR` with a space, a tab, a quote or an accent; output that isn't read for 35 s; a journal of 330 MB; a reply of 90,000 lines, shuffled; and a lesson of 10,000 files, at 1.3 s a copy.
+
+### Bugs, worst first
+
+Bugs 5 and 6 use this player for sh, with default settings. The `sleep` stands for a sound that plays while the question is asked.
+
+    while printf "> "; sleep 0.5 & read a; do echo "got $a"; done
+
+Make 16 such lessons, and run this on all of them at once:
+
+    for i in $(seq 100); do sleep 1; echo "a$i"; done | takeback play LESSON
+
+**5. On a busy machine, `play` quits by itself, with no message.**
+
+- Right: every session takes all 100 answers and exits with 0. No signal was sent, and the input was still open.
+- Seen: 7 of 16 sessions exited with 2 while they were at the player's prompt, after 8 to 91 answers, and printed nothing about it. The turns until then were saved, but the remaining answers were never taken.
+- On a terminal, 5 of 16 quit within 60 answers. With four sessions at once, 1 of 4 did. A single session beside eight busy loops quit in 1 of 6 runs of 30 answers, and on an idle machine in none of 3. Without the `sleep 0.5 &`, and at 20 answers a second, 2 of 16 quit within 1,000 answers.
+- With `"spares": 0`, none of 48 sessions quit.
+
+**6. On a busy machine, an answer is sometimes recorded with an empty reply.**
+
+- Right: each reply is the echo, `got a72` and the prompt. The player never pauses in a reply, and always prints the same bytes.
+- Seen: 14 of about 1,200 turns were saved with no text, or only the echo, as in `73 "a72" →` in `tree`. The real reply is saved as the start of the next one, with the advice to raise `quiet_ms`. From then on, `check` says that the unchanged lesson diverges at that point.
+- It also happens with `"prompt": "> "` and `"spares": 0`: 14 of 4,000 turns, with `sleep 0.1` and four answers a second. Without the `sleep`, none of 8,000 turns was empty. Nor was any of 1,090 in single sessions on an idle machine.
+
+**7. A silent player whose timer does a little work is stopped for taking too long.** The player, for bash, with `"quiet_ms": 1500` and no prompt:
+
+    while printf "> "; do until read -t 0.1 a; do now=$(date +%s); done; echo "got $a"; done
+
+Run `printf 'a\nb\nc\n' | takeback play LESSON`.
+
+- Right: each reply ends after about 1.5 s. README.md says that a player which listens with a timeout is judged by silence, and to set `quiet_ms` above its longest pause. This one doesn't just glance at the terminal: it listens for 100 ms, and then works for about 1.5 ms.
+- Seen: in 13 of 13 sessions, a reply took 30 s and was recorded as `stopped for taking too long`, mostly the opening. A Python `select` loop with 5 ms of work in each tick got through, but took 46 s for three replies.
+- With `"quiet_ms": 300`, a declared prompt, one tick a second, or `:` in place of the `date`, no session was stopped (four of each).
+
+**8. Time spent suspended counts against the player.** The player, for bash, with default settings:
+
+    while printf "> "; do until read -t 60 a; do :; done; sleep 1; echo "got $a"; done
+
+Give it an answer, suspend `takeback` during the pause (SIGTSTP, as from Ctrl-Z), and resume it 35 s later.
+
+- Right: the turn is recorded as usual. The player goes on running, and has finished its reply after 1 s of the 30 that it may take.
+- Seen: the whole reply and its prompt are shown, and then the player is killed and saved as `stopped for taking too long`. `check` then says that the unchanged lesson diverges. If it's `check` that's suspended, it exits with 1 for a branch that holds.
+- With a declared prompt, or a plain `read`, the turn is recorded as usual.
+
+### Gaps for the owner to decide
+
+- **A pattern that's declared later can lead back to replaced points.** I accepted a change from `Score 5` to `Score 6`, and then declared `Score {digits}`. The next session opened at the hidden `Score 5` point, and saved new answers below it. A `:retake` of the branch that held brought its replaced twin back.
+- **`{text}` stops at a carriage return**, though README.md says that it stands for anything. So `Loading {text}` doesn't cover a progress line that redraws itself.
+- **A confined Java player can't make a temporary file.** Java ignores `TMPDIR` and `HOME`, so `File.createTempFile` fails with "Permission denied", and the crash is recorded as the opening. Its `user.home` is the designer's real one.
