@@ -1,4 +1,5 @@
 """Helpers for the scripts in this folder, which run the built program on real players."""
+import base64
 import ctypes
 import json
 import os
@@ -49,6 +50,11 @@ def play(folder, *lines):
 
 def attempts(folder):
     return open(f"{folder}/.takeback/attempts.jsonl").read()
+
+
+def replies(folder):
+    """Returns the text of each saved reply, in order of point."""
+    return [base64.b64decode(json.loads(line)["reply"]).decode() for line in attempts(folder).splitlines()]
 
 
 def same(actual, expected):
