@@ -15,6 +15,7 @@
 9. A branch is only replaced once another, which has just held and takes its place, is saved. Nothing is deleted, and saved attempts still open.
 10. A lesson with no prompt has its replies ended only by a sure wait, silence, the player's end or a limit.
 11. The prompt hides nothing. It and the sequences that are skipped in looking for it stay in the recorded reply, and are compared byte for byte.
+12. A busy machine doesn't change what's recorded for a player that never pauses and stays within its limits.
 
 ## Other rules
 - Points are numbered from 0 in the order of recording, and a branch is named by its last point.
@@ -35,6 +36,7 @@
 - The prompt is looked for in what the player has printed since its last answer, before `<copy>` is put for its folder. So one that it printed unasked doesn't end its next reply. Nor does one that's inside or before a sequence whose last byte hasn't come.
 - The echo of an answer is never taken for the prompt. So a reply that's so far only the answer, or the start of it, ends as it would with no prompt.
 - The control characters that a prompt can't have are U+0000 to U+001F, which include tab, and U+007F to U+009F.
+- A player is judged by silence while its terminal has input that it hasn't read, or can't be opened by others.
 - The processes that a player leaves behind when it exits have `quiet_ms` to finish, and are then killed. What they print is part of its last reply. So that they last that long, a player starts with SIGHUP ignored, as under nohup.
 - An answer is UTF-8, of at most 4,095 bytes (a terminal's limit), with no control character but tab.
 - The path of a copy's own folder is recorded as `<copy>`, so it needn't be declared variable.

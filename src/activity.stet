@@ -2,7 +2,7 @@
 import file_details
 import io
 import system
-import ./kernel { Kernel }
+import ./kernel { Kernel, TerminalState }
 import ./syscalls { Processor, Sources }
 
 pub type Role =
@@ -33,6 +33,9 @@ type Device = (Int, Int)
 
 const controlling_terminal: Device = (5, 0)  // /dev/tty
 const no_terminal: Device = (0, 0)
+
+// The player's terminal. `state` is none if it can't be inspected.
+type PlayerTerminal { device: Device, state: TerminalState? }
 
 pub fn judge(threads: [Thread]) -> Activity {
   // A player that's only pausing is never taken to be waiting, and nor is one that may go on.
@@ -66,6 +69,17 @@ fn parse_terminal(stat: [u8]) -> Device? {
 }
 
 fn terminal_of(pid: Int) -> Device? { parse_terminal(io.read("/proc/{pid}/stat")) }
+
+fn PlayerTerminal.inspect(device: Device) -> PlayerTerminal {
+  state = if device == no_terminal { none } else { Kernel.inspect_terminal(device.1) }
+  PlayerTerminal { device, state }
+}
+
+// Whether a thread that's waiting for the terminal may wake with no further answer.
+fn PlayerTerminal.may_wake_reader(self) -> Bool {
+  state = @state else return true
+  state.has_input
+}
 
 // A process that has no controlling terminal was handed its /dev/tty by one that had.
 fn is_terminal(pid: Int, device: Device, terminal: Device) -> Bool {
@@ -115,7 +129,7 @@ fn descriptors_of(pid: Int, sources: Sources) -> List<u32>? {
 }
 
 // A thread that we may not inspect counts as listening, so that silence ends its replies.
-fn role_of_sleeper(pid: Int, id: Int, terminal: Device, processor: Processor?) -> Role {
+fn role_of_sleeper(pid: Int, id: Int, terminal: PlayerTerminal, processor: Processor?) -> Role {
   line = io.read_text("/proc/{pid}/task/{id}/syscall") catch io.Error { reason: :denied, .. } {
     return :listening
   }
@@ -123,10 +137,8 @@ fn role_of_sleeper(pid: Int, id: Int, terminal: Device, processor: Processor?) -
   match syscalls.parse_wait(line, processor else return :listening) {
     :input(sources, has_timeout) => {
       descriptors = descriptors_of(pid, sources) else return :listening
-      role_of_input(
-        descriptors.flat_map(descriptor => kinds_of(pid, descriptor, terminal)),
-        has_timeout,
-      )
+      kinds = descriptors.flat_map(descriptor => kinds_of(pid, descriptor, terminal.device))
+      role_of_input(kinds, has_timeout or (kinds.has(:terminal) and terminal.may_wake_reader()))
     }
     :peer => :resting
     :other => :working
@@ -143,7 +155,7 @@ fn read_status(pid: Int, id: Int) -> Text {
   io.read("/proc/{pid}/task/{id}/status").utf8_lossy()  // A thread's name can be any bytes.
 }
 
-fn observe_thread(pid: Int, id: Int, terminal: Device, processor: Processor?) -> Thread? {
+fn observe_thread(pid: Int, id: Int, terminal: PlayerTerminal, processor: Processor?) -> Thread? {
   // The count is read after the role. So if two observations agree, the thread slept from the end
   // of the first to the start of the second.
   role: Role = match try status_field(read_status(pid, id), "State") {
@@ -164,7 +176,8 @@ fn observe_family(leader: Int, processor: Processor?) -> List<Thread>? {
   status = read_status(leader, leader)
   if status_field(status, "State") == "Z" and status_field(status, "Threads") == "1" { return none }
 
-  terminal = try terminal_of(leader)
+  // This comes first, so that no thread is seen asleep while its answer is still on the way.
+  terminal = PlayerTerminal.inspect(try terminal_of(leader))
 
   // The leader's parent only tracks it, and adopts any of its descendants that are orphaned.
   tracker = try (try status_field(status, "PPid")).to_int()

@@ -2,7 +2,9 @@
 #include "stet.h"
 #include <errno.h>
 #include <fcntl.h>
+#include <poll.h>
 #include <signal.h>
+#include <stdio.h>
 #include <string.h>
 #include <sys/prctl.h>
 #include <sys/stat.h>
@@ -15,6 +17,18 @@ static BytesOrNone kernel_read_memory(int64_t pid, uint64_t address, int64_t siz
   struct iovec there = {(void *)address, size};
   long count = syscall(SYS_process_vm_readv, (pid_t)pid, &here, 1L, &there, 1L, 0L);
   return (BytesOrNone){.is_some = count == size, .value = {here.iov_base, size}};
+}
+
+static TerminalStateOrNone kernel_inspect_terminal(int64_t number) {
+  char path[32];
+  snprintf(path, sizeof path, "/dev/pts/%lld", (long long)number);
+  struct pollfd terminal = {open(path, O_RDONLY | O_NOCTTY | O_NONBLOCK | O_CLOEXEC), POLLIN};
+  if (terminal.fd < 0) return (TerminalStateOrNone){.is_some = false};
+
+  // Before Linux says that there's nothing to read, it finishes passing on what has been written.
+  bool is_known = poll(&terminal, 1, 0) >= 0;
+  close(terminal.fd);
+  return (TerminalStateOrNone){.is_some = is_known, .value = {.has_input = terminal.revents & POLLIN}};
 }
 
 // From landlock(7). They're written out so that this builds without recent kernel headers.

@@ -164,8 +164,8 @@ fn Player.find_cue(edit self) -> Cue? {
       none
     }
 
-    // The terminal passes an answer on a moment after it's written, so readers that haven't woken
-    // since the last reply are still waiting for that one.
+    // Readers that haven't woken since the last reply never got the answer, as when their terminal
+    // doesn't take Enter for the end of a line.
     :waiting | :maybe_waiting if readers == @last_readers => none
 
     // One thread can wake another while they're being read, so it takes two observations to know
