@@ -37,6 +37,7 @@
 - The echo of an answer is never taken for the prompt. So a reply that's so far only the answer, or the start of it, ends as it would with no prompt.
 - The control characters that a prompt can't have are U+0000 to U+001F, which include tab, and U+007F to U+009F.
 - A player is judged by silence while its terminal has input that it hasn't read, or can't be opened by others.
+- While one of a player's threads is running or is waiting to, only the processor time that the player gets counts toward `quiet_ms`. One that has been silent for `quiet_ms` by the clock isn't stopped for that: its reply ends at `timeout_seconds`, as asking.
 - The processes that a player leaves behind when it exits have `quiet_ms` to finish, and are then killed. What they print is part of its last reply. So that they last that long, a player starts with SIGHUP ignored, as under nohup.
 - An answer is UTF-8, of at most 4,095 bytes (a terminal's limit), with no control character but tab.
 - The path of a copy's own folder is recorded as `<copy>`, so it needn't be declared variable.

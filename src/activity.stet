@@ -9,10 +9,11 @@ pub type Role =
   | reading    // nothing but the terminal or another thread will wake it
   | listening  // the terminal may wake it, but so may a timer or the network
   | resting    // only another thread will wake it
-  | working    // it's running, or will wake by itself
+  | pausing    // it will wake by itself
+  | running    // it's at work, or is waiting for a processor or a disk
 
 // `sleeps` counts the times that it has gone to sleep, so it shows whether it woke in between.
-pub data Thread { id: Int, role: Role, sleeps: Int }
+pub data Thread { process: Int, id: Int, role: Role, sleeps: Int }
 
 pub type Activity = waiting | maybe_waiting | busy
 
@@ -28,6 +29,9 @@ const peer_fields: List<Text> = ["eventfd-count", "sigmask", "Pid"]
 // Linux allows no more epoll descriptors inside one another.
 const max_epoll_depth = 5
 
+// The unit of the times in /proc/PID/stat.
+const clock_tick = 10ms
+
 // The major and minor numbers of a device.
 type Device = (Int, Int)
 
@@ -39,16 +43,18 @@ type PlayerTerminal { device: Device, state: TerminalState? }
 
 pub fn judge(threads: [Thread]) -> Activity {
   // A player that's only pausing is never taken to be waiting, and nor is one that may go on.
-  claim (result is :busy) == threads.all(thread => thread.role is :resting | :working)
+  claim (result is :busy) == threads.all(thread => thread.role is :resting | :pausing | :running)
   claim if result is :waiting { threads.all(thread => thread.role is :reading | :resting) }
 
   if not threads.any(thread => thread.role is :reading | :listening) { return :busy }
-  if threads.any(thread => thread.role is :listening | :working) {
+  if threads.any(thread => thread.role is :listening | :pausing | :running) {
     :maybe_waiting
   } else {
     :waiting
   }
 }
+
+pub fn is_running(threads: [Thread]) -> Bool { threads.any(thread => thread.role is :running) }
 
 // A wait that includes the terminal may really be for a timer, or for a server's response.
 fn role_of_input(kinds: [DescriptorKind], has_timeout: Bool) -> Role {
@@ -57,15 +63,27 @@ fn role_of_input(kinds: [DescriptorKind], has_timeout: Bool) -> Role {
     (true, false) => :reading
     (true, true) => :listening
     (false, false) => :resting
-    (false, true) => :working
+    (false, true) => :pausing
   }
 }
 
-// Returns a process's controlling terminal, from its line in /proc/PID/stat.
-fn parse_terminal(stat: [u8]) -> Device? {
+// Returns a number from a process's line in /proc/PID/stat. `field` is as in proc_pid_stat(5).
+fn stat_field(stat: [u8], field: Size) -> Int? {
   (_, after_name) = stat.cut_last(')')
-  number = try (try (try after_name).words().get(4)).to_int()
+  (try (try after_name).words().get(field - 3)).to_int()
+}
+
+// Returns a process's controlling terminal.
+fn parse_terminal(stat: [u8]) -> Device? {
+  number = try stat_field(stat, 7)
   ((number >> 8) & 0xfff, (number & 0xff) | ((number >> 12) & 0xfff00))
+}
+
+// Returns the processor time of a process and of the children that it has waited for.
+fn parse_processor_time(stat: [u8]) -> Duration? {
+  var total = 0s
+  for field in 14..=17 { total += clock_tick * (try stat_field(stat, field)) }
+  total
 }
 
 fn terminal_of(pid: Int) -> Device? { parse_terminal(io.read("/proc/{pid}/stat")) }
@@ -141,7 +159,8 @@ fn role_of_sleeper(pid: Int, id: Int, terminal: PlayerTerminal, processor: Proce
       role_of_input(kinds, has_timeout or (kinds.has(:terminal) and terminal.may_wake_reader()))
     }
     :peer => :resting
-    :other => :working
+    :other => :pausing
+    :over => :running
     :unknown => :listening
   }
 }
@@ -161,11 +180,12 @@ fn observe_thread(pid: Int, id: Int, terminal: PlayerTerminal, processor: Proces
   role: Role = match try status_field(read_status(pid, id), "State") {
     "S" => role_of_sleeper(pid, id, terminal, processor)
     "Z" => :resting
-    else => :working
+    "T" | "t" => :pausing  // It has been stopped.
+    else => :running
   }
 
   sleeps = try (try status_field(read_status(pid, id), "voluntary_ctxt_switches")).to_int()
-  Thread { id, role, sleeps }
+  Thread { process: pid, id, role, sleeps }
 }
 
 fn children_of(pid: Int, id: Int) -> List<Int> {
@@ -197,4 +217,15 @@ fn observe_family(leader: Int, processor: Processor?) -> List<Thread>? {
 // meanwhile.
 pub fn observe(leader: Int, processor: Processor?) -> List<Thread>? {
   observe_family(leader, processor) catch _ { none }
+}
+
+// Returns all that these threads' processes have used, or none if one of them has gone.
+pub fn processor_time(threads: [Thread]) -> Duration? {
+  var total = 0s
+  for pid in Set.of(threads.map(thread => thread.process)) {
+    stat = io.read("/proc/{pid}/stat") catch _ { return none }
+    total += try parse_processor_time(stat)
+  }
+
+  total
 }

@@ -8,6 +8,7 @@ import ./launcher
 import ./players { News }
 import ./prompt { ends_with_prompt }
 import ./settings { Settings }
+import ./silence { Silence }
 import ./story { Answer, Ending, Reply }
 import ./styles { Stripped }
 import ./syscalls { Processor }
@@ -31,7 +32,7 @@ pub type Player {
   is_replying: Bool = true,
   answer: Answer = "",  // the last that it was sent
   asked_at: MonotonicTime,
-  active_at: MonotonicTime,         // when it was last seen to print or to be busy
+  silence: Silence,                 // since it was last seen to print or to be busy
   last_readers: List<Thread> = [],  // the threads that were waiting when its last reply ended
   // The prompt is looked for in `searched`, which stands for the part of `text` from when the
   // answer was sent up to `searched_to`. It's kept so that a long reply is only gone through once.
@@ -83,7 +84,8 @@ pub fn Player.start(folder: Path, settings: Settings, processor: Processor?) -> 
 
   terminal = Exec.stream(child, :input) else panic("the input is a terminal")
   now = Clock.monotonic()
-  Player { child, terminal, warden, folder, settings, processor, asked_at: now, active_at: now }
+  silence = Silence.new(now)
+  Player { child, terminal, warden, folder, settings, processor, asked_at: now, silence }
 }
 
 pub fn Player.send(edit self, answer: Answer) {
@@ -92,7 +94,7 @@ pub fn Player.send(edit self, answer: Answer) {
   @searched = Stripped.new()
   @searched_to = @text.size
   @asked_at = Clock.monotonic()
-  @active_at = @asked_at
+  @silence = Silence.new(@asked_at)
 
   // If it has exited or stopped reading, the next polls find that out.
   _ = tasks.limit_waits(@settings.timeout, () => Net.write(@terminal, "{answer}\r"))
@@ -112,9 +114,19 @@ fn Player.drain(edit self) {
 
     :ok(count) = Net.read_some(@terminal, edit @text, 1 << 16) else return
     if count == 0 { return }
-    @active_at = Clock.monotonic()
+    @silence = Silence.new(Clock.monotonic())
   }
 }
+
+// Whether it had printed nothing more by the end of a look at its threads. If it had, that look
+// says nothing about what it did afterward.
+fn Player.has_printed_no_more(edit self) -> Bool {
+  known_size = @text.size
+  @drain()
+  @text.size == known_size and known_size <= @settings.max_reply_bytes
+}
+
+fn Player.is_out_of_time(self, now: MonotonicTime) -> Bool { now - @asked_at >= @settings.timeout }
 
 spec fn has_seen_a_reader() -> Bool {
   any activity.observe returned seen {
@@ -129,8 +141,7 @@ spec fn Player.is_at_prompt(self) -> Bool {
     and ends_with_prompt(@searched, prompt)
 }
 
-// Call this once it has been seen to listen. That look only counts if it came after the prompt, and
-// nothing else had been printed by then.
+// Call this once it has been seen to listen.
 fn Player.has_stopped_at_prompt(edit self) -> Bool {
   prompt = @settings.prompt else return false
   @searched.add(@text[@searched_to..])
@@ -140,17 +151,29 @@ fn Player.has_stopped_at_prompt(edit self) -> Bool {
   // An answer may have the prompt in it, and its echo may come in pieces.
   if @answer.bytes.starts_with(@searched.plain) { return false }
 
-  @drain()
-  @text.size == @searched_to and @text.size <= @settings.max_reply_bytes
+  @has_printed_no_more()
 }
 
-fn Player.find_cue(edit self) -> Cue? {
+// Call this once it has been seen to listen, with these threads.
+fn Player.has_fallen_silent(edit self, threads: [Thread], now: MonotonicTime) -> Bool {
+  if activity.processor_time(threads) is some(used) {
+    @silence.count(now, activity.is_running(threads), used)
+  }
+
+  // Waiting for a processor makes a silence longer, but never makes a silent player too slow.
+  now - @silence.since >= @settings.quiet
+    and (@silence.counted >= @settings.quiet or @is_out_of_time(now))
+    and @has_printed_no_more()
+}
+
+// `now` is from before this call, since this program may be held up at any point in it.
+fn Player.find_cue(edit self, now: MonotonicTime) -> Cue? {
   claim if result is not none { has_seen_a_reader() }
 
   // It's only spared the silence if it's surely waiting, or has stopped at a declared prompt.
   claim match result {
     some(:sure_wait) => activity.judge returned :waiting
-    some(:silence) => any Clock.monotonic returned now { now - @active_at >= @settings.quiet }
+    some(:silence) => now - @silence.since >= @settings.quiet
     some(:prompt) => @is_at_prompt()
     none => true
   }
@@ -160,7 +183,7 @@ fn Player.find_cue(edit self) -> Cue? {
   readers = threads.filter(thread => thread.role is :reading | :listening)
   cue: Cue? = match activity.judge(threads) {
     :busy => {
-      @active_at = Clock.monotonic()
+      @silence = Silence.new(Clock.monotonic())
       none
     }
 
@@ -171,8 +194,13 @@ fn Player.find_cue(edit self) -> Cue? {
     // One thread can wake another while they're being read, so it takes two observations to know
     // that all were asleep at once.
     :waiting => if activity.observe(pid, @processor) == threads { :sure_wait } else { none }
-    :maybe_waiting if Clock.monotonic() - @active_at >= @settings.quiet => :silence
-    :maybe_waiting => if @has_stopped_at_prompt() { :prompt } else { none }
+    :maybe_waiting => if @has_stopped_at_prompt() {
+      :prompt
+    } else if @has_fallen_silent(threads, now) {
+      :silence
+    } else {
+      none
+    }
   }
 
   if cue is not none { @last_readers = readers }
@@ -197,7 +225,7 @@ fn Player.find_ending(edit self) -> Ending? {
     match ending {
       :asks => has_seen_a_reader()
       :exited(_) | :killed(_) => Exec.has_ended returned true
-      :timed_out => any Clock.monotonic returned now { now - @asked_at >= @settings.timeout }
+      :timed_out => any Clock.monotonic returned time { time - @asked_at >= @settings.timeout }
       :too_long => @text.size > @settings.max_reply_bytes
     }
   }
@@ -210,14 +238,15 @@ fn Player.find_ending(edit self) -> Ending? {
   claim if Player.find_cue returned some(:prompt) { @is_at_prompt() }
 
   @drain()
+  now = Clock.monotonic()
   ending: Ending? = if Exec.has_ended(@child) {
     @exit_status()
   } else if not @is_replying {
     none
-  } else if @find_cue() is some(cue) {
+  } else if @find_cue(now) is some(cue) {
     if cue is :prompt { return :asks }  // Whatever it prints from now on is part of its next reply.
     :asks
-  } else if Clock.monotonic() - @asked_at >= @settings.timeout {
+  } else if @is_out_of_time(now) {
     :timed_out
   } else {
     none

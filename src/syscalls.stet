@@ -35,6 +35,7 @@ pub type Wait =
   | peer     // for another thread or process, with no timeout
   | other    // for something that ends by itself, such as a sleep or a write
   | unknown  // for something that may be input
+  | over     // It has woken since it was seen asleep.
 
 fn Call.number(self, processor: Processor) -> Int? {
   match processor {
@@ -69,6 +70,8 @@ fn parse_hex(word: Str) -> u64? { (try word.strip_prefix("0x")).bytes.parse_digi
 // The line has the call's number and its six arguments, unless the thread isn't in a call.
 pub fn parse_wait(line: Str, processor: Processor) -> Wait {
   words = line.words().list()
+  if words.first() == "running" { return :over }
+
   number = words.first()?.to_int()
   [a, b, c, d, e, f, ..] = words.filter_map(word => parse_hex(word)) else return :other
   for call in Call.all {

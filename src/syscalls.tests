@@ -20,7 +20,8 @@ test "a timeout is noticed, however it's passed" {
 
 test "a thread that sleeps or runs isn't waiting for input" {
   expect on_x86("230 0x0 0x0 0x70 0x70 0x0 0x0") == :other
-  expect parse_wait(each("running\n", "-1 0x7ffc 0x7f0a\n", ""), :x86_64) == :other
+  expect parse_wait("running\n", :x86_64) == :over
+  expect parse_wait(each("-1 0x7ffc 0x7f0a\n", ""), :x86_64) == :other
 }
 
 test "only the descriptors that are to be read are listed" {

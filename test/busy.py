@@ -112,7 +112,14 @@ def test_the_time_that_a_player_waits_for_a_processor_is_not_silence():
         expect_whole_replies(lesson(source, [PYTHON, "-S"], quiet_ms=100, spares=0), 5)
 
 
-def test_nor_is_the_time_that_takeback_waits_for_one():
+def test_a_silent_player_that_is_always_running_is_not_stopped_for_that_wait():
+    processor = max(os.sched_getaffinity(0))
+    source = f"taskset -c {processor} sh -c 'while :; do :; done' & printf '> '; read a"
+    with crowding(processor):
+        same(play(lesson(source, quiet_ms=500, timeout_seconds=2)), "> \n")
+
+
+def test_the_time_that_takeback_waits_for_a_processor_is_not_silence():
     source = THREADED.format("for _ in range(1500): work(0.002); os.write(1, b'.')")
     folder = lesson(source, [PYTHON, "-S"], quiet_ms=100, spares=0)
     with start_playing(folder) as playing:

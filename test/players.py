@@ -74,6 +74,13 @@ def test_silence_ends_a_reply_if_the_player_has_a_timer_too():
     play_pausing("threading.Thread(target=time.sleep, args=[60], daemon=True).start()", "pass")
 
 
+def test_silence_ends_a_reply_if_part_of_the_player_never_rests():
+    spinner = "spinner = subprocess.Popen(['sh', '-c', 'while :; do :; done'])"
+    started = time.monotonic()
+    play_pausing(spinner, "poll(0); spinner.kill()", timeout_seconds=30)
+    assert time.monotonic() - started < 30
+
+
 def test_a_timer_that_is_a_descriptor_does_not_end_a_reply():
     play_pausing("select.select([0, timer(100_000_000)], [], [])", "pass", quiet_ms=3_600_000)
 
