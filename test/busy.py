@@ -1,6 +1,7 @@
 #!/usr/bin/env python3
-"""A busy machine changes nothing that's recorded."""
+"""A busy machine changes nothing that's recorded, and ends no session."""
 import contextlib
+import random
 import signal
 from concurrent.futures import ThreadPoolExecutor
 
@@ -31,13 +32,12 @@ def crowding(processor):
             loop.wait()
 
 
-def keep_holding_up(process, seconds):
-    """Takes the processor from a process for this long, again and again until it exits."""
-    while process.poll() is None:
-        process.send_signal(signal.SIGSTOP)
-        time.sleep(seconds)
-        process.send_signal(signal.SIGCONT)
-        time.sleep(seconds / 10)
+def hold_up(process, seconds):
+    """Takes the processor from a process for this long, and then lets it run for a moment."""
+    process.send_signal(signal.SIGSTOP)
+    time.sleep(seconds)
+    process.send_signal(signal.SIGCONT)
+    time.sleep(random.uniform(0, seconds / 10))
 
 
 def expect_whole_replies(folder, count, interval=0):
@@ -125,8 +125,27 @@ def test_the_time_that_takeback_waits_for_a_processor_is_not_silence():
     with start_playing(folder) as playing:
         playing.stdin.write(b"a\n")
         playing.stdin.close()
-        keep_holding_up(playing, 0.11)
+        while playing.poll() is None:
+            hold_up(playing, 0.11)
     same(replies(folder), ["> ", "a\n" + "." * 1500 + "got a\n> "])
+
+
+def test_play_goes_on_and_loses_no_line_if_it_is_held_up_while_a_spare_is_on_its_way():
+    def sit(folder):
+        sitting = Sitting(folder)
+        sitting.read_until("> ")
+        write(folder, "slow", "")
+        sitting.type("a", until="> ")
+        for _ in range(100):
+            os.write(sitting.terminal, b":spares\n")
+            for _ in range(10):
+                hold_up(sitting.process, 0.003)
+                same(sitting.process.poll(), None)
+            has(sitting.read_until("> "), "spare copies are parked")
+        sitting.quit()
+
+    source = '[ -e slow ] && sleep 99; while printf "> "; read a; do echo "got $a"; done'
+    at_once(sit, [lesson(source) for _ in range(4)])
 
 
 run_tests(globals())
