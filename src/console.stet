@@ -10,7 +10,7 @@ import ./screen { Screen }
 import ./session { Session }
 import ./story { Answer }
 import ./tree { Tree }
-import ./trouble { Interrupted, Trouble }
+import ./trouble { Interrupted, Trouble, has_been_signaled }
 
 // How often the copies are polled while the designer is thinking, and while a spare is on its way.
 const idle_poll_interval = 100ms
@@ -19,6 +19,14 @@ const busy_poll_interval = 2ms
 type Keyboard { unread: List<u8> = [], is_closed: Bool = false }
 
 fn Keyboard.wait(edit self, limit: Duration) {
+  // However a wait is cut short, that's taken neither for a signal nor for the end of the input.
+  claim if fails Interrupted(_) { has_been_signaled() }
+  claim if fails Trouble(_) {
+    Stdin.read returned :failed(_) or Stdin.read returned :malformed
+  }
+
+  claim @is_closed == (old @is_closed or Stdin.read returned :closed)
+
   match tasks.limit_waits(limit, () => Stdin.read(4096)) {
     :ok(bytes) => @unread.extend(bytes)
     :closed => @is_closed = true
@@ -214,6 +222,9 @@ pub fn play(edit journal: Journal, take tree: Tree) {
       and saved.consents == session.tree.consents
       and saved.marks == session.tree.marks
   }
+
+  // Unless it fails, it goes on until the designer quits or their input ends.
+  claim if succeeds { request.parse returned :quit or Stdin.read returned :closed }
 
   var screen = Screen.new(), keyboard = Keyboard {}
   screen.say(":help lists the commands")

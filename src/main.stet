@@ -16,7 +16,7 @@ import ./request
 import ./settings { Settings }
 import ./stage { with_stage }
 import ./tree { Tree }
-import ./trouble { Interrupted, Trouble }
+import ./trouble { Interrupted, Trouble, has_been_signaled }
 
 // Adds undo and branching to a console lesson. LESSON is a folder with a takeback.json in it.
 type Command =
@@ -132,6 +132,11 @@ fn print_tree(lesson: Path, options: TreeOptions) -> u8 {
 
 fn run(command: Command) -> u8 {
   claim if command is :check(_) { check_lesson returned result or result == 2 }
+
+  // A session that doesn't run to its end says why, unless a signal stopped it.
+  claim if command is :play(_) {
+    console.play returned _ or io.report called or has_been_signaled()
+  }
 
   match command {
     :play(lesson) => play(lesson.path())
