@@ -31,7 +31,9 @@ fn Keyboard.wait(edit self, limit: Duration) {
     :ok(bytes) => @unread.extend(bytes)
     :closed => @is_closed = true
     :timed_out => {}
-    :canceled | :malformed => fail Interrupted {}
+    // The limit cancels a read too, if this program is held up for that long.
+    :canceled => if tasks.is_canceled() { fail Interrupted {} }
+    :malformed => fail Trouble { message: "can't read standard input" }
     :failed(reason) => fail Trouble { message: "can't read standard input: {reason}" }
   }
 }

@@ -3,6 +3,7 @@ import cli
 import io
 import sockets
 import system
+import tasks
 import ./accept
 import ./changes
 import ./check
@@ -148,7 +149,10 @@ fn run(command: Command) -> u8 {
     match e {
       Trouble(trouble) =>
         io.report(trouble_code, "takeback: {system.unquoted_line(trouble.message)}")
-      Interrupted(_) | io.Error(io.Error { reason: :canceled, .. }) => trouble_code
+      Interrupted(_) | io.Error(io.Error { reason: :canceled, .. }) if tasks.is_canceled() =>
+        trouble_code
+      Interrupted(_) =>
+        io.report(trouble_code, "takeback: a wait was cut short, though no signal came")
       io.Error(error) => io.report(trouble_code, "takeback: {error}")
     }
   }

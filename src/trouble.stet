@@ -3,7 +3,7 @@ import tasks
 // Something that went wrong, in words for the designer.
 pub data Trouble { message: Text }
 
-// A signal has asked this program to stop.
+// A wait was cut short, as when a signal has asked this program to stop.
 pub data Interrupted {}
 
 // Whether the function that asks has found its task canceled, as main does only for a signal.

@@ -236,4 +236,14 @@ def test_a_signal_leaves_nothing_behind_but_the_attempts():
         same(run("tree", folder), "0 (start) → Name?\n")
 
 
+def test_a_signal_at_the_prompt_ends_the_session_with_no_message():
+    for stop in [signal.SIGINT, signal.SIGTERM, signal.SIGHUP]:
+        folder = lesson('printf "Name? "; read name')
+        pipes = {"stdin": subprocess.PIPE, "stdout": subprocess.PIPE, "stderr": subprocess.PIPE}
+        with subprocess.Popen([PROGRAM, "play", folder], env=ENV, **pipes) as playing:
+            eventually(lambda: run("tree", folder))
+            playing.send_signal(stop)
+            same((playing.wait(30), playing.stderr.read()), (-stop, b""))
+
+
 run_tests(globals())
