@@ -72,6 +72,51 @@ point 4, after "coffee": as point 1
     same(attempts(folder), before)
 
 
+def test_a_hole_that_the_player_spells_out_is_a_change():
+    source = """\
+printf '> '; read a; echo "Helo"
+printf '> '; read b; echo "Helo"; echo "Code: 4711"
+printf '> '; read c
+"""
+    folder = lesson(source, variable=["Code: {digits}"])
+    same(play(folder, "a", "b"), "> a\nHelo\n> b\nHelo\nCode: 4711\n> \n")
+
+    broken = source.replace("4711", "{digits}")
+    write(folder, "player", broken)
+    same(
+        run("check", folder, code=1),
+        """\
+branch 2 ("a" "b") diverges at point 2, after "b"
+    Helo
+  - Code: {digits}
+  + Code: {{digits}
+    > \n\
+0 holding, 1 diverging, 0 retaken
+""",
+    )
+
+    write(folder, "player", broken.replace("Helo", "Hello"))
+    same(
+        run("diff", folder, code=1),
+        """\
+point 1, after "a"
+    a
+  - Helo
+  + Hello
+    > \n\
+point 2, after "b"
+    b
+  - Helo
+  - Code: {digits}
+  + Hello
+  + Code: {{digits}
+    > \n\
+2 changed, 0 not reached
+""",
+    )
+    same(run("accept", folder, "1", code=1), 'branch 2 ("a" "b") is kept: point 2 changed too\n0 replaced, 1 kept\n')
+
+
 def test_changes_are_accepted_for_all_branches_and_can_be_taken_back():
     folder = cafe()
     write(folder, "player", BROKEN)
