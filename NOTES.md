@@ -17,6 +17,7 @@
 11. The prompt hides nothing. It and the sequences that are skipped in looking for it stay in the recorded reply, and are compared byte for byte.
 12. A busy machine doesn't change what's recorded for a player that never pauses and stays within its limits.
 13. `play` only ends when I quit, its input ends, a signal comes, or it says why it can't go on.
+14. Every line that fails the comparison is shown as a difference, and counts as part of its point's change.
 
 ## Other rules
 - Points are numbered from 0 in the order of recording, and a branch is named by its last point.
