@@ -24,6 +24,7 @@
 - An answer that gets a matching reply leads to the existing point. A different reply, or a different opening, makes a new one.
 - A branch counts as retaken if one that holds was given all of its answers. But a branch that ends with a code other than 0, a signal or a limit only retakes one that had the same answers and ending, or one whose answers it took before it asked for more.
 - A branch may have several consents from `:retake POINT anyway`, and each goes on counting. None can be withdrawn. If I play on from its point, the longer branch has none. A retake that stops because the lesson can't be read or run saves none.
+- Lines that fail the comparison may still be shown alike, as ESC and the text `<1b>` are. They're shown as a difference, and changes that only look alike aren't the same change.
 - `diff` counts a point as not reached if no copy reached it.
 - If copies disagree about a point, naming it names the change that `diff` shows. A branch whose own copy had another change there isn't recorded, and its reason is `its retake doesn't hold`.
 - A consent lets `accept` record a branch that now ends badly at its last answer, but not one whose answers can't all be given. That one is still replaced once a branch like its consent's retake holds.

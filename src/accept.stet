@@ -1,6 +1,7 @@
 // Records the changes that the designer names on every branch, and replaces the old branches.
 import ./changes { Rehearsal }
 import ./check { Finding }
+import ./difference { MarkedLines }
 import ./replay { has_heard_again, still_retells }
 import ./story { Turn }
 import ./tree { Mark, Tree }
@@ -39,7 +40,7 @@ spec fn has_only_grown(tree: Tree, earlier: Tree) -> Bool {
 }
 
 // Whether a copy had a change with these lines, at a point that the designer chose.
-spec fn is_named(lines: Text, choice: Choice, rehearsals: [Rehearsal]) -> Bool {
+spec fn is_named(lines: MarkedLines, choice: Choice, rehearsals: [Rehearsal]) -> Bool {
   any rehearsal in rehearsals {
     any change in rehearsal.changes {
       change.marked_lines == lines and match choice {
@@ -51,7 +52,7 @@ spec fn is_named(lines: Text, choice: Choice, rehearsals: [Rehearsal]) -> Bool {
 }
 
 // Returns the marked lines of each change that's named.
-fn named_changes(rehearsals: [Rehearsal], choice: Choice) -> Set<Text> {
+fn named_changes(rehearsals: [Rehearsal], choice: Choice) -> Set<MarkedLines> {
   claim if succeeds {
     every lines in result { is_named(lines, choice, rehearsals) }
   }
@@ -60,7 +61,7 @@ fn named_changes(rehearsals: [Rehearsal], choice: Choice) -> Set<Text> {
     else return Set.of(rehearsals.flat_map(each => each.changes.map(change => change.marked_lines)))
 
   changed = changes.by_point(rehearsals)
-  var named = Set<Text>()
+  var named = Set<MarkedLines>()
   for point in points {
     found = changed.first_where(change => change.point == point)
       else fail Trouble { message: "point {point} hasn't changed" }
@@ -74,7 +75,7 @@ fn named_changes(rehearsals: [Rehearsal], choice: Choice) -> Set<Text> {
 fn objection(
   tree: Tree,
   rehearsal: Rehearsal,
-  named: Set<Text>,
+  named: Set<MarkedLines>,
   unnamed_points: Set<Size>,
 ) -> Reason? {
   claim if result is none {

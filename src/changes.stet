@@ -1,6 +1,6 @@
 // Finds every point that an edit has changed, and not just the first on each branch.
 import ./check
-import ./difference { difference, marked_lines }
+import ./difference { MarkedLines, difference }
 import ./replay { Divergence }
 import ./run { Run }
 import ./story { Answer, Turn, is_same_turn }
@@ -8,7 +8,7 @@ import ./tree { Tree }
 import ./variable { Pattern }
 
 // Two points have the same change if the `marked_lines` of their differences are the same.
-pub data Change { point: Size, difference: Text, marked_lines: Text }
+pub data Change { point: Size, difference: Text, marked_lines: MarkedLines }
 
 // What a fresh copy said when it was given the answers of the branch that ends at `tip`. It has
 // fewer turns than the branch if the player ended sooner.
@@ -82,8 +82,8 @@ fn changes_in(tree: Tree, tip: Size, turns: [Turn], patterns: [Pattern]) -> List
     point = path[at]
     if is_same_turn(tree.points[point].turn, heard, patterns) { continue }
 
-    shown = difference(tree, Divergence { point, heard }, patterns)
-    changes.push(Change { point, marked_lines: marked_lines(shown), difference: shown })
+    found = difference(tree, Divergence { point, heard }, patterns)
+    changes.push(Change { point, marked_lines: found.marked_lines, difference: found.shown })
   }
 
   changes

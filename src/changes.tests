@@ -40,7 +40,7 @@ test "if copies disagree, the lowest branch on which a point changed decides" {
 
   // The check plays copy 4, and the rehearsals 5, 6 and 7.
   Players.script["a"] = "copy #"
-  expect by_point(rehearse_diverging(tree, [])).map(change => change.marked_lines)
+  expect by_point(rehearse_diverging(tree, [])).map(change => change.difference)
     == ["  - copy 5\n  + copy 6\n"]
 }
 

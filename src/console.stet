@@ -95,7 +95,7 @@ fn earlier_point(session: Session, steps: Size) -> Size {
 fn go(edit session: Session, edit screen: Screen, point: Size) {
   if session.go(point) is some(found) {
     screen.say("the lesson diverges at {report.name_point(session.tree, found.point)}")
-    screen.show(difference(session.tree, found, session.edition.patterns))
+    screen.show(difference(session.tree, found, session.edition.patterns).shown)
     screen.say("you're still at point {session.point}; :retake {point} records what it says now")
     return
   }

@@ -7,9 +7,14 @@ import ./variable { Pattern }
 
 const context_lines = 1
 
+// Stands for a difference's - and + lines, and tells apart even those that are shown alike.
+pub type MarkedLines = List<u8>
+
+pub data Difference { shown: Text, marked_lines: MarkedLines }
+
 // Spells out the bytes that can't be shown, since a change of color is a divergence too.
 fn visible(line: [u8]) -> Text {
-  var shown = "", rest = line.strip_suffix("\n") else line
+  var shown = "", rest = line
   while not rest.is_empty() {
     if rest.decode_char(0) is some((char, size)) and not char.is_unsafe_to_print() {
       shown.push_char(char)
@@ -27,30 +32,50 @@ fn describe_last_line(text: [u8]) -> Str {
   if text.ends_with("\n") { "a line break at the end" } else { "no line break at the end" }
 }
 
-// Returns the lines that were recorded (-) and heard (+). Variable text is shown as its pattern.
-pub fn difference(tree: Tree, found: Divergence, patterns: [Pattern]) -> Text {
+// Adds a row of a diff between two comparable texts. `line` is how it's to be shown.
+fn Difference.add_row(edit self, row: diff.Row, line: [u8]) {
+  @shown.add("  {row.kind.mark()} {visible(line)}\n")
+  if row.kind is not :same {
+    @marked_lines.extend(concat([row.kind.mark(), row.text.strip_suffix("\n") else row.text, "\n"]))
+  }
+}
+
+// Adds what was recorded and heard of something that isn't a line.
+fn Difference.add_note(edit self, recorded: Str, heard: Str) {
+  @shown.add("  - [{recorded}]\n  + [{heard}]\n")
+  @marked_lines.extend("[{recorded}][{heard}]\n")
+}
+
+// Finds the lines that were recorded (-) and heard (+). Variable text is shown as its pattern.
+pub fn difference(tree: Tree, found: Divergence, patterns: [Pattern]) -> Difference {
   (recorded, heard) = (tree.points[found.point].turn.reply, found.heard.reply)
-  before = variable.with_holes(recorded.text, patterns)
-  after = variable.with_holes(heard.text, patterns)
-  var lines = ""
+  (old_lines, new_lines) = (recorded.text.split('\n').list(), heard.text.split('\n').list())
+  before = variable.comparable(recorded.text, patterns)
+  after = variable.comparable(heard.text, patterns)
+  var lines = Difference { shown: "", marked_lines: [] }
   for row in diff.lines(before, after, context_lines) {
-    if row.kind is not :collapsed { lines.add("  {row.kind.mark()} {visible(row.text)}\n") }
+    if row.kind is :collapsed { continue }
+
+    line = if row.kind is :added {
+      new_lines[row.new_line - 1]
+    } else {
+      old_lines[row.old_line - 1]
+    }
+
+    lines.add_row(row, variable.with_holes(line, patterns))
   }
 
   // The lines above don't show their breaks.
   if before.ends_with("\n") != after.ends_with("\n") {
-    lines.add("  - [{describe_last_line(before)}]\n  + [{describe_last_line(after)}]\n")
+    lines.add_note(describe_last_line(before), describe_last_line(after))
   }
 
   if recorded.ending != heard.ending {
-    lines.add("  - [the player {outline.describe_ending(recorded.ending)}]\n")
-    lines.add("  + [the player {outline.describe_ending(heard.ending)}]\n")
+    lines.add_note(
+      "the player {outline.describe_ending(recorded.ending)}",
+      "the player {outline.describe_ending(heard.ending)}",
+    )
   }
 
   lines
-}
-
-// Returns a difference's - and + lines, without the unchanged ones around them.
-pub fn marked_lines(shown: Str) -> Text {
-  shown.lines().filter(line => not line.starts_with("   ")).map(line => "{line}\n").join("")
 }

@@ -3,7 +3,7 @@ import json
 import ./accept { Reason, Verdict }
 import ./changes { Rehearsal }
 import ./check { Finding }
-import ./difference { difference }
+import ./difference { MarkedLines, difference }
 import ./outline
 import ./story { Turn }
 import ./tree { Tree }
@@ -63,7 +63,8 @@ pub fn of_check(tree: Tree, findings: [Finding], patterns: [Pattern]) -> CheckRe
       (some(found), none) if shown.has(found.point) =>
         text.add("diverges at point {found.point}, as above\n")
       (some(found), none) => {
-        text.add("diverges at {name_point(tree, found.point)}\n{difference(tree, found, patterns)}")
+        text.add("diverges at {name_point(tree, found.point)}\n")
+        text.add(difference(tree, found, patterns).shown)
         shown.add(found.point)
       }
     }
@@ -78,7 +79,7 @@ pub fn of_check(tree: Tree, findings: [Finding], patterns: [Pattern]) -> CheckRe
 
 pub fn of_diff(tree: Tree, rehearsals: [Rehearsal]) -> Text {
   changed = changes.by_point(rehearsals)
-  var text = "", first_with = Map<Text, Size>()
+  var text = "", first_with = Map<MarkedLines, Size>()
   for change in changed {
     text.add(name_point(tree, change.point))
     if first_with.get(change.marked_lines) is some(first) {

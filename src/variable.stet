@@ -199,14 +199,39 @@ pub fn is_same_text(first: [u8], second: [u8], patterns: [Pattern]) -> Bool {
   true
 }
 
-// Returns the text with each match replaced by its pattern, so that a diff leaves those alone.
-pub fn with_holes(text: [u8], patterns: [Pattern]) -> List<u8> {
-  var shown = List<u8>()
+// Returns a form of the text, line for line, in which lines are equal just if they pass the
+// comparison. It isn't for reading.
+pub fn comparable(text: [u8], patterns: [Pattern]) -> List<u8> {
+  var form = List<u8>()
   for piece in mask(text, patterns) {
     match piece {
-      :fixed(byte) => shown.push(byte)
-      :variable(index) => shown.extend(patterns[index].source)
+      :fixed('{') => form.extend("\{\{")
+      :fixed(byte) => form.push(byte)
+      :variable(index) => form.extend("\{{index}}")
     }
+  }
+
+  form
+}
+
+fn starts_with_hole(text: [u8]) -> Bool { Hole.all.any(hole => text.starts_with("\{{hole.name}}")) }
+
+// Returns the text for a designer to read, with each match replaced by its pattern. A hole's name
+// that's in the text itself has its first brace doubled.
+pub fn with_holes(text: [u8], patterns: [Pattern]) -> List<u8> {
+  var spelled = List<u8>(), printed_braces = Set<Size>()
+  for piece in mask(text, patterns) {
+    if piece is :fixed('{') { printed_braces.add(spelled.size) }
+    match piece {
+      :fixed(byte) => spelled.push(byte)
+      :variable(index) => spelled.extend(patterns[index].source)
+    }
+  }
+
+  var shown = List<u8>()
+  for at, byte in spelled {
+    if printed_braces.has(at) and starts_with_hole(spelled[at..]) { shown.push('{') }
+    shown.push(byte)
   }
 
   shown
