@@ -79,6 +79,47 @@ def test_a_prompt_and_its_sequences_may_come_in_pieces():
     same(play(prompted("printf Hi; " + source), "a"), "Hi\x1b[> m> \x1b[7Ga\n" + FINISHED)
 
 
+def test_a_reset_that_follows_the_prompt_is_always_part_of_the_reply():
+    source = """\
+import sys, threading, queue
+answers = queue.Queue()
+threading.Thread(target=lambda: [answers.put(l) for l in sys.stdin], daemon=True).start()
+while True:
+    print("\\033[1m> ", end="", flush=True)
+    print("\\033[0m", end="", flush=True)
+    while True:
+        try: print("got", answers.get(timeout=1).strip()); break
+        except queue.Empty: pass
+"""
+    folder = prompted(source, [PYTHON])
+    prompt = "\x1b[1m> \x1b[0m"
+    same(
+        play(folder, "a", "b", "c", ":back", "d"),
+        f"""\
+{prompt}a
+got a
+{prompt}b
+got b
+{prompt}c
+got c
+{prompt}:back
+[takeback] you're at point 2, after "b"
+got b
+{prompt}d
+got d
+{prompt}
+""",
+    )
+
+    # On one processor, takeback often gets its turn between the prompt and the reset.
+    check = ["taskset", "-c", str(min(os.sched_getaffinity(0))), PROGRAM, "check", folder]
+    for _ in range(40):
+        same(
+            subprocess.run(check, capture_output=True, text=True, env=ENV).stdout,
+            'branch 3 ("a" "b" "c") holds\nbranch 4 ("a" "b" "d") holds\n2 holding, 0 diverging, 0 retaken\n',
+        )
+
+
 def test_a_reply_without_the_prompt_ends_at_silence_or_a_sure_wait():
     source = "printf 'Name: '; read -t 600 a\nprintf 'Town: '; read b\necho \"$a of $b\"\n"
     same(
