@@ -120,6 +120,55 @@ got d
         )
 
 
+def test_a_reply_has_all_that_any_part_of_the_player_prints_after_its_prompt_with_no_pause():
+    source = """
+import os, queue, subprocess, threading, time
+def in_thread(work):
+    thread = threading.Thread(target=work, daemon=True); thread.start(); return thread
+def compute():
+    until = time.thread_time() + 0.05
+    while time.thread_time() < until: pass
+def relay(count):
+    if count: in_thread(lambda: relay(count - 1)).join()
+def rally(count):
+    there, back = queue.Queue(), queue.Queue()
+    in_thread(lambda: [back.put(there.get()) for _ in range(count)])
+    for _ in range(count): there.put(0); back.get()
+def reset(): os.write(1, b"\\x1b[0m")
+SHELL = "i=0; while [ $i -lt 20000 ]; do i=$((i + 1)); done; printf '\\033[0m'"
+answers = queue.Queue()
+in_thread(lambda: [answers.put(line) for line in open(0, "rb")])
+while os.write(1, b"\\x1b[1m> "):
+    {}
+    answers.get(timeout=600)
+"""
+    for finish in [
+        "compute(); reset()",
+        "in_thread(lambda: [compute(), reset()])",
+        "relay(100); reset()",
+        "rally(1000); reset()",
+        "subprocess.run(['sh', '-c', SHELL])",
+        "subprocess.Popen(['sh', '-c', SHELL + ' | cat | cat'])",
+    ]:
+        folder = prompted(source.format(finish), [PYTHON, "-S"], spares=0)
+        started = time.monotonic()
+        play(folder, *"abcd")
+        same((finish, replies(folder)), (finish, [echo + "\x1b[1m> \x1b[0m" for echo in ["", "a\n", "b\n", "c\n", "d\n"]]))
+        assert time.monotonic() - started < 30, finish
+
+
+def test_a_part_that_never_rests_holds_a_reply_up_for_no_more_than_the_silence_or_the_time_limit():
+    spin = "while :; do :; done & printf '> '; "
+    for source, settings in [
+        (spin + "read a", {"quiet_ms": 200}),
+        (spin + "until read -t 0.01; do /bin/true; done", {"quiet_ms": 2000}),
+        (spin + "read a", {"timeout_seconds": 1}),
+    ]:
+        started = time.monotonic()
+        same(play(prompted(source, **settings)), "> \n")
+        assert time.monotonic() - started < 15, source
+
+
 def test_a_reply_without_the_prompt_ends_at_silence_or_a_sure_wait():
     source = "printf 'Name: '; read -t 600 a\nprintf 'Town: '; read b\necho \"$a of $b\"\n"
     same(
