@@ -37,6 +37,7 @@
 - Spares are parked at the point before the current one, then at the nearest forks above it, and then at the other points above it. One that prints or ends while it's parked is dropped.
 - What the player prints while it's waiting is shown at once and recorded as the start of its next reply, with a warning that the turn may not replay.
 - The prompt is looked for in what the player has printed since its last answer, before `<copy>` is put for its folder. So one that it printed unasked doesn't end its next reply. Nor does one that's inside or before a sequence whose last byte hasn't come.
+- A part of a player that's still at work after its prompt is waited for until `quiet_ms` after the last output, or until `timeout_seconds` if that's sooner. Either way the reply ends as asking. That's by the clock, so on a busy machine it's one of the limits in rule 12.
 - The echo of an answer is never taken for the prompt. So a reply that's so far only the answer, or the start of it, ends as it would with no prompt.
 - The control characters that a prompt can't have are U+0000 to U+001F, which include tab, and U+007F to U+009F.
 - A player is judged by silence while its terminal has input that it hasn't read, or can't be opened by others.

@@ -109,6 +109,7 @@ Spares don't expire, so a player that times its answers counts the time that one
 **Where a reply ends.** No prompt has to be declared. `takeback` asks the kernel what each of the player's threads is blocked on, so a pause doesn't end a reply. But a player that listens to the terminal while it also has a timeout, a timerfd, a socket, another terminal, or another thread or process at work is judged by silence. If it pauses like that, as a Node player may with readline open, set `quiet_ms` above its longest pause, and below `timeout_seconds`, and declare its prompt so that you needn't wait that long. A timer that sends a signal, such as `alarm`, can't be seen, so a player that reads while one is running counts as waiting. Silence alone ends no reply, so a player that only glances at the terminal between sleeps is stopped for taking too long. A reply that passes `timeout_seconds` or `max_reply_bytes` is recorded as ending that way. Answers are whole lines, so full-screen players aren't supported.
 
 **The prompt.** With `"prompt": "> "`, a reply is over as soon as it ends with that text and the player is listening, with no wait for silence. That goes for every copy, including spares and those of `check`, `diff` and `accept`.
+- If another thread or process of the player is still at work after the prompt, the reply waits until they're all asleep, so that it has what they print. It waits for no more than `quiet_ms` after the player's last output. A timer that fires thousands of times a second may count as work.
 - It's fixed text, with no holes, and may be the end of a longer line, such as `Name> `. It can't be empty, or have a control character in it.
 - Sequences that set colors or move the cursor are skipped in looking for it. Each is ESC, `[`, and everything up to the next byte from `@` to `~`, with that byte. They and the prompt stay in the recorded reply, and are compared like the rest of it.
 - A prompt with anything else after it, even a line break, ends nothing, and nor does one in the echo of your answer. A reply that doesn't end with the prompt ends as it would without one, so keep `quiet_ms` above the player's longest pause.

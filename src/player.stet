@@ -32,6 +32,7 @@ pub type Player {
   is_replying: Bool = true,
   answer: Answer = "",  // the last that it was sent
   asked_at: MonotonicTime,
+  printed_at: MonotonicTime,
   silence: Silence,                 // since it was last seen to print or to be busy
   last_readers: List<Thread> = [],  // the threads that were waiting when its last reply ended
   // The prompt is looked for in `searched`, which stands for the part of `text` from when the
@@ -85,7 +86,17 @@ pub fn Player.start(folder: Path, settings: Settings, processor: Processor?) -> 
   terminal = Exec.stream(child, :input) else panic("the input is a terminal")
   now = Clock.monotonic()
   silence = Silence.new(now)
-  Player { child, terminal, warden, folder, settings, processor, asked_at: now, silence }
+  Player {
+    child,
+    terminal,
+    warden,
+    folder,
+    settings,
+    processor,
+    asked_at: now,
+    printed_at: now,
+    silence,
+  }
 }
 
 pub fn Player.send(edit self, answer: Answer) {
@@ -114,7 +125,8 @@ fn Player.drain(edit self) {
 
     :ok(count) = Net.read_some(@terminal, edit @text, 1 << 16) else return
     if count == 0 { return }
-    @silence = Silence.new(Clock.monotonic())
+    @printed_at = Clock.monotonic()
+    @silence = Silence.new(@printed_at)
   }
 }
 
@@ -134,6 +146,21 @@ spec fn has_seen_a_reader() -> Bool {
   }
 }
 
+// Whether the function that asks has twice seen the same threads, all in the same sleep.
+spec fn has_seen_it_at_rest() -> Bool {
+  activity.observe.calls.size >= 2 and any activity.observe returned first {
+    first is some(threads)
+      and threads.all(thread => thread.role is not :running)
+      and every activity.observe returned seen { seen == first }
+  }
+}
+
+// Whether these threads, which have just been observed, were all asleep at once. One can wake
+// another while they're being read, so it takes a second observation to know.
+fn Player.is_at_rest(self, threads: [Thread]) -> Bool {
+  not activity.is_running(threads) and activity.observe(Exec.pid(@child), @processor) == threads
+}
+
 // Whether all that it has printed has been searched, and ends with a declared prompt.
 spec fn Player.is_at_prompt(self) -> Bool {
   @settings.prompt is some(prompt)
@@ -141,8 +168,8 @@ spec fn Player.is_at_prompt(self) -> Bool {
     and ends_with_prompt(@searched, prompt)
 }
 
-// Call this once it has been seen to listen.
-fn Player.has_stopped_at_prompt(edit self) -> Bool {
+// Call this once it has been seen to listen, with these threads.
+fn Player.has_stopped_at_prompt(edit self, threads: [Thread], now: MonotonicTime) -> Bool {
   prompt = @settings.prompt else return false
   @searched.add(@text[@searched_to..])
   @searched_to = @text.size
@@ -151,7 +178,9 @@ fn Player.has_stopped_at_prompt(edit self) -> Bool {
   // An answer may have the prompt in it, and its echo may come in pieces.
   if @answer.bytes.starts_with(@searched.plain) { return false }
 
-  @has_printed_no_more()
+  // One thread may be listening while another has more to print.
+  has_had_its_time = now - @printed_at >= @settings.quiet or @is_out_of_time(now)
+  (has_had_its_time or @is_at_rest(threads)) and @has_printed_no_more()
 }
 
 // Call this once it has been seen to listen, with these threads.
@@ -178,8 +207,12 @@ fn Player.find_cue(edit self, now: MonotonicTime) -> Cue? {
     none => true
   }
 
-  pid = Exec.pid(@child)
-  threads = activity.observe(pid, @processor) else []
+  // Nor is it spared while any part of it is at work, unless its time is up.
+  claim if result is some(:sure_wait | :prompt) {
+    has_seen_it_at_rest() or now - @printed_at >= @settings.quiet or @is_out_of_time(now)
+  }
+
+  threads = activity.observe(Exec.pid(@child), @processor) else []
   readers = threads.filter(thread => thread.role is :reading | :listening)
   cue: Cue? = match activity.judge(threads) {
     :busy => {
@@ -190,11 +223,8 @@ fn Player.find_cue(edit self, now: MonotonicTime) -> Cue? {
     // Readers that haven't woken since the last reply never got the answer, as when their terminal
     // doesn't take Enter for the end of a line.
     :waiting | :maybe_waiting if readers == @last_readers => none
-
-    // One thread can wake another while they're being read, so it takes two observations to know
-    // that all were asleep at once.
-    :waiting => if activity.observe(pid, @processor) == threads { :sure_wait } else { none }
-    :maybe_waiting => if @has_stopped_at_prompt() {
+    :waiting => if @is_at_rest(threads) { :sure_wait } else { none }
+    :maybe_waiting => if @has_stopped_at_prompt(threads, now) {
       :prompt
     } else if @has_fallen_silent(threads, now) {
       :silence
