@@ -85,6 +85,28 @@ def test_a_timer_that_is_a_descriptor_does_not_end_a_reply():
     play_pausing("select.select([0, timer(100_000_000)], [], [])", "pass", quiet_ms=3_600_000)
 
 
+def test_a_wait_for_a_key_by_the_terminals_own_timeout_does_not_end_a_reply():
+    source = """\
+echo "Listen (any key skips)"
+old=$(stty -g); stty -icanon min 0 time 5; dd bs=1 count=1 >/dev/null 2>&1; stty "$old"
+printf 'What did you hear? '; read a; echo "You said: $a"
+"""
+    folder = lesson(source, quiet_ms=1500)
+    same(
+        play(folder, "bonjour"),
+        """\
+Listen (any key skips)
+What did you hear? bonjour
+You said: bonjour
+[takeback] point 1: the player finished
+takeback> \n""",
+    )
+    same(
+        run("tree", folder),
+        '0 (start) → Listen (any key skips) What did you hear?\n1 "bonjour" → You said: bonjour [finished]\n',
+    )
+
+
 def test_a_helper_on_a_terminal_of_its_own_does_not_end_a_reply():
     helper = "helper = subprocess.Popen(['cat'], stdin=os.openpty()[1])"
     play_pausing(f"{helper}; time.sleep(0.3); helper.kill(); helper.wait()", "pass", quiet_ms=1)
