@@ -162,6 +162,56 @@ watched = [{}]
             judged.result()
 
 
+def prints_more_after_one_key(folder):
+    """Runs a Python player by itself, and presses Enter at its question."""
+    ours, theirs = pty.openpty()
+    with subprocess.Popen(["setsid", "-c", PYTHON, "-S", "player"], cwd=folder, stdin=theirs, stdout=theirs) as alone:
+        os.read(ours, 99)
+        os.write(ours, b"\r")
+        ready, _, _ = select.select([ours], [], [], 3)
+        alone.kill()
+    os.close(ours)
+    os.close(theirs)
+    return bool(ready)
+
+
+def test_in_any_of_the_terminals_modes_a_wait_ends_a_reply_at_once_just_if_it_does_not_time_out():
+    source = """
+import os, select, termios
+modes = termios.tcgetattr(0)
+modes[3] &= ~termios.ECHO
+termios.tcsetattr(0, termios.TCSANOW, modes)
+os.write(1, b"Key? "); select.select([0], [], [])
+if not {is_canonical}: modes[3] &= ~termios.ICANON
+modes[6][termios.VMIN], modes[6][termios.VTIME] = {least}, {tenths}
+termios.tcsetattr(0, termios.TCSANOW, modes)
+{wait}
+os.write(1, b"Too late"); select.select([0], [], [])
+"""
+
+    def judge(case):
+        folder = lesson(source.format(**case), [PYTHON, "-S"], quiet_ms=3_600_000, spares=0)
+        play(folder, "")
+        said = "Too late" if prints_more_after_one_key(folder) else ""
+        same((case, run("tree", folder)), (case, f'0 (start) → Key?\n1 "" → {said}\n'))
+
+    # A read of several keys only times the ones after its first, so that one is left for it.
+    cases = [
+        {"is_canonical": is_canonical, "least": least, "tenths": tenths, "wait": wait}
+        for is_canonical in [False, True]
+        for least in [0, 1, 5]
+        for tenths in [0, 3]
+        for take_key in ["pass" if least > 1 and not is_canonical else "os.read(0, 1)"]
+        for wait in [
+            f"{take_key}; os.read(0, 9)",
+            f"{take_key}; os.readv(os.open('/dev/tty', os.O_RDONLY), [bytearray(9)])",
+            "os.read(0, 1); select.select([0], [], [])",
+        ]
+    ]
+    with ThreadPoolExecutor(12) as pool:
+        list(pool.map(judge, cases))
+
+
 def test_a_child_may_do_the_reading():
     folder = lesson('printf "Name? "; name=$(head -n 1); printf "Hi $name. Age? "; read age')
     same(play(folder, "Ann"), "Name? Ann\nHi Ann. Age? \n")
