@@ -40,6 +40,7 @@
 - A part of a player that's still at work after its prompt is waited for until `quiet_ms` after the last output, or until `timeout_seconds` if that's sooner. Either way the reply ends as asking. That's by the clock, so on a busy machine it's one of the limits in rule 12.
 - The echo of an answer is never taken for the prompt. So a reply that's so far only the answer, or the start of it, ends as it would with no prompt.
 - The control characters that a prompt can't have are U+0000 to U+001F, which include tab, and U+007F to U+009F.
+- A read has the terminal's own timeout if `stty time` is above 0, with `-icanon` and a `min` other than 1.
 - A player is judged by silence while its terminal has input that it hasn't read, or can't be opened by others.
 - While one of a player's threads is running or is waiting to, only the processor time that the player gets counts toward `quiet_ms`. One that has been silent for `quiet_ms` by the clock isn't stopped for that: its reply ends at `timeout_seconds`, as asking.
 - The processes that a player leaves behind when it exits have `quiet_ms` to finish, and are then killed. What they print is part of its last reply. So that they last that long, a player starts with SIGHUP ignored, as under nohup.

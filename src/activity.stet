@@ -94,9 +94,13 @@ fn PlayerTerminal.inspect(device: Device) -> PlayerTerminal {
 }
 
 // Whether a thread that's waiting for the terminal may wake with no further answer.
-fn PlayerTerminal.may_wake_reader(self) -> Bool {
+fn PlayerTerminal.may_wake_reader(self, sources: Sources) -> Bool {
   state = @state else return true
-  state.has_input
+
+  // The terminal's own timeout ends a read, but not a select or a poll. Unless `min_bytes` is 0, it
+  // only starts at a read's first byte, and that may have come already.
+  times_reads = not state.reads_lines and state.timeout_tenths > 0 and state.min_bytes != 1
+  state.has_input or (times_reads and sources is :one(_))
 }
 
 // A process that has no controlling terminal was handed its /dev/tty by one that had.
@@ -156,7 +160,8 @@ fn role_of_sleeper(pid: Int, id: Int, terminal: PlayerTerminal, processor: Proce
     :input(sources, has_timeout) => {
       descriptors = descriptors_of(pid, sources) else return :listening
       kinds = descriptors.flat_map(descriptor => kinds_of(pid, descriptor, terminal.device))
-      role_of_input(kinds, has_timeout or (kinds.has(:terminal) and terminal.may_wake_reader()))
+      may_be_woken = kinds.has(:terminal) and terminal.may_wake_reader(sources)
+      role_of_input(kinds, has_timeout or may_be_woken)
     }
     :peer => :resting
     :other => :pausing

@@ -10,6 +10,7 @@
 #include <sys/stat.h>
 #include <sys/syscall.h>
 #include <sys/uio.h>
+#include <termios.h>
 #include <unistd.h>
 
 static BytesOrNone kernel_read_memory(int64_t pid, uint64_t address, int64_t size) {
@@ -26,9 +27,15 @@ static TerminalStateOrNone kernel_inspect_terminal(int64_t number) {
   if (terminal.fd < 0) return (TerminalStateOrNone){.is_some = false};
 
   // Before Linux says that there's nothing to read, it finishes passing on what has been written.
-  bool is_known = poll(&terminal, 1, 0) >= 0;
+  struct termios modes = {0};
+  bool is_known = poll(&terminal, 1, 0) >= 0 && tcgetattr(terminal.fd, &modes) == 0;
   close(terminal.fd);
-  return (TerminalStateOrNone){.is_some = is_known, .value = {.has_input = terminal.revents & POLLIN}};
+  return (TerminalStateOrNone){.is_some = is_known, .value = {
+    .has_input = terminal.revents & POLLIN,
+    .reads_lines = modes.c_lflag & ICANON,
+    .min_bytes = modes.c_cc[VMIN],
+    .timeout_tenths = modes.c_cc[VTIME],
+  }};
 }
 
 // From landlock(7). They're written out so that this builds without recent kernel headers.

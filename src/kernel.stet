@@ -1,8 +1,13 @@
 // The Linux system calls that Stet's library doesn't have. kernel.c makes them.
 import glue
 
-// `has_input` is whether a read would return at once.
-pub data TerminalState { has_input: Bool }
+pub data TerminalState {
+  has_input: Bool,  // whether a read would return at once
+  // These are ICANON, VMIN and VTIME in termios(3).
+  reads_lines: Bool,
+  min_bytes: u8,
+  timeout_tenths: u8,
+}
 
 pub port Kernel {
   // Returns none unless all of that range of the process's memory can be read.

@@ -107,6 +107,12 @@ takeback> \n""",
     )
 
 
+def test_silence_or_a_prompt_ends_a_reply_if_the_terminals_timeout_is_longer():
+    source = "stty -icanon min 0 time 250; printf 'Key? '; key=$(dd bs=1 count=1 2>/dev/null); echo \"[$key]\""
+    for settings in [{}, {"prompt": "? ", "quiet_ms": 3_600_000}]:
+        has(play(lesson(source, **settings), "x"), "[x]\n[takeback] point 1: the player finished")
+
+
 def test_a_helper_on_a_terminal_of_its_own_does_not_end_a_reply():
     helper = "helper = subprocess.Popen(['cat'], stdin=os.openpty()[1])"
     play_pausing(f"{helper}; time.sleep(0.3); helper.kill(); helper.wait()", "pass", quiet_ms=1)
