@@ -119,9 +119,15 @@ spec fn has_all_that_was_read(text: [u8]) -> Bool {
 // Reads all that it has printed, or enough to know that it's too much.
 fn Player.drain(edit self) {
   claim @text.starts_with(old @text) and has_all_that_was_read(@text)
+  claim if @text.size == old @text.size {
+    @silence == old @silence and @printed_at == old @printed_at
+  }
 
   while @text.size <= @settings.max_reply_bytes {
     invariant @text.starts_with(old @text) and has_all_that_was_read(@text)
+    invariant if @text.size == old @text.size {
+      @silence == old @silence and @printed_at == old @printed_at
+    }
 
     :ok(count) = Net.read_some(@terminal, edit @text, 1 << 16) else return
     if count == 0 { return }
@@ -207,8 +213,10 @@ fn Player.find_cue(edit self, now: MonotonicTime) -> Cue? {
     none => true
   }
 
-  // Nor is it spared while any part of it is at work, unless its time is up.
-  claim if result is some(:sure_wait | :prompt) {
+  // Nor is it spared while any part of it is at work, unless that has had its time after the
+  // prompt.
+  claim if result is some(:sure_wait) { has_seen_it_at_rest() }
+  claim if result is some(:prompt) {
     has_seen_it_at_rest() or now - @printed_at >= @settings.quiet or @is_out_of_time(now)
   }
 
