@@ -263,12 +263,13 @@ fn Player.find_ending(edit self) -> Ending? {
     match ending {
       :asks => has_seen_a_reader()
       :exited(_) | :killed(_) => Exec.has_ended returned true
-      :timed_out => any Clock.monotonic returned time { time - @asked_at >= @settings.timeout }
+      :timed_out => any Clock.monotonic returned now { now - @asked_at >= @settings.timeout }
       :too_long => @text.size > @settings.max_reply_bytes
     }
   }
 
   claim if succeeds and result is some(:asks) { Player.find_cue returned some(_) }
+  claim before Player.find_cue(_, time) { Clock.monotonic returned time }
   claim @text.starts_with(old @text) and has_all_that_was_read(@text)
 
   // A prompt lifts no limit, and nothing is added to a reply that it has ended.
