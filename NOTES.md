@@ -1,7 +1,8 @@
 # Notes
 
 ## Open questions
-- Should a prompt also end the reply of a player that isn't listening? A reply is to be over as soon as it ends with the prompt, but rule 6 has to hold too, so for now the prompt only takes the place of the silence. A player that prints it and then sleeps, computes or exits is still replying, and one that only glances at the terminal between sleeps is still stopped for taking too long.
+- Should a timer's brief work count as a sign of activity? For now it does, whenever it's seen, so a silent player whose timer ticks many times within `quiet_ms` may be stopped for taking too long if it has no declared prompt (bug 7 in REVIEWS.md). A busy machine makes each tick easier to see, so rule 12 may not hold for such a player.
+- Should time for which `takeback` is suspended count toward `timeout_seconds`? For now it does (bug 8 in REVIEWS.md).
 
 ## Rules that must always hold
 1. I get control at an earlier point only if every replayed reply matched the recorded one, apart from the text that I declared variable. If one didn't, I stay where I was.
@@ -36,13 +37,14 @@
 - An edit, even to takeback.json, takes effect at the next `:back`, `:go`, `:retake`, `:check`, `:diff` or `:accept`. Until then the live copy keeps its files. An edit to anything that can be reached from the lesson's folder, by going into folders and along links, retires the spares. So does one that has been undone, as long as it leaves a new change time on a file or a folder that can be reached. An edit to any other file doesn't.
 - Spares are parked at the point before the current one, then at the nearest forks above it, and then at the other points above it. One that prints or ends while it's parked is dropped.
 - What the player prints while it's waiting is shown at once and recorded as the start of its next reply, with a warning that the turn may not replay.
+- A prompt only takes the place of the silence. A player that prints it and then sleeps, computes or exits without listening is still replying.
 - The prompt is looked for in what the player has printed since its last answer, before `<copy>` is put for its folder. So one that it printed unasked doesn't end its next reply. Nor does one that's inside or before a sequence whose last byte hasn't come.
 - A part of a player that's still at work after its prompt is waited for until `quiet_ms` after the last output, or until `timeout_seconds` if that's sooner. Either way the reply ends as asking. That's by the clock, so on a busy machine it's one of the limits in rule 12.
 - The echo of an answer is never taken for the prompt. So a reply that's so far only the answer, or the start of it, ends as it would with no prompt.
 - The control characters that a prompt can't have are U+0000 to U+001F, which include tab, and U+007F to U+009F.
 - A read has the terminal's own timeout if `stty time` is above 0, with `-icanon` and a `min` other than 1.
 - A player is judged by silence while its terminal has input that it hasn't read, or can't be opened by others.
-- While one of a player's threads is running or is waiting to, only the processor time that the player gets counts toward `quiet_ms`. One that has been silent for `quiet_ms` by the clock isn't stopped for that: its reply ends at `timeout_seconds`, as asking.
+- While one of a player's threads is running or is waiting to, only the processor time that the player gets counts toward `quiet_ms`. If that takes it to `timeout_seconds`, and it has been silent for `quiet_ms` by the clock, its reply ends there as asking.
 - The processes that a player leaves behind when it exits have `quiet_ms` to finish, and are then killed. What they print is part of its last reply. So that they last that long, a player starts with SIGHUP ignored, as under nohup.
 - An answer is UTF-8, of at most 4,095 bytes (a terminal's limit), with no control character but tab.
 - The path of a copy's own folder is recorded as `<copy>`, so it needn't be declared variable.

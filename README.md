@@ -73,6 +73,8 @@ A branch that an edit has broken is kept as it was recorded, and the edited less
 
 **`diff`** takes the branches that `check` counts as diverging, and gives each one's answers to a fresh copy, until they run out or the player ends. It prints each point whose reply fails the comparison once, in order of number. If copies disagree, the lowest branch on which the point changed decides. Points have the same change if their `-` and `+` lines are the same, and the later ones get just a line, such as `point 4, after "coffee": as point 1`. The last line counts those branches' points. It saves nothing, and exits with 1 if any point changed.
 
+In lines of difference, variable text is shown as its pattern. A hole's name that the player itself printed has its first brace doubled, as in `- Code: {digits}` and `+ Code: {{digits}`. Other braces are shown as they were printed.
+
 **`accept`** finds the changes afresh. Each POINT names its change, wherever the same one occurs, and `all` names every change. If a POINT hasn't changed, it saves nothing and exits with 2, as it does while the lesson is being played. It records each diverging branch as `:retake` would, but nothing of one that has any of these reasons:
 
 1. `point 3 changed too`: that's its lowest point whose change you didn't name.
@@ -106,7 +108,7 @@ Spares don't expire, so a player that times its answers counts the time that one
 
 **Variable text.** A pattern is fixed text with holes, and matches anywhere in a line. `{digits}` stands for digits, `{word}` for anything but a space, and `{text}` for anything. A hole stops as soon as the rest of the pattern fits, or takes all that it can if it comes last. So for "took 1.25s.", write `took {word}s.`, since `took {word}.` would stop at the first dot. Write `{{` for a brace. Everything else has to match byte for byte, including colors and how the player ended.
 
-**Where a reply ends.** No prompt has to be declared. `takeback` asks the kernel what each of the player's threads is blocked on, so a pause doesn't end a reply. But a player that listens to the terminal while it also has a timeout, a timerfd, a socket, another terminal, or another thread or process at work is judged by silence. If it pauses like that, as a Node player may with readline open, set `quiet_ms` above its longest pause, and below `timeout_seconds`, and declare its prompt so that you needn't wait that long. A timer that sends a signal, such as `alarm`, can't be seen, so a player that reads while one is running counts as waiting. Silence alone ends no reply, so a player that only glances at the terminal between sleeps is stopped for taking too long. A reply that passes `timeout_seconds` or `max_reply_bytes` is recorded as ending that way. Answers are whole lines, so full-screen players aren't supported.
+**Where a reply ends.** No prompt has to be declared. `takeback` asks the kernel what each of the player's threads is blocked on, so a pause doesn't end a reply. But a player that listens to the terminal while it also has a timeout (even the terminal's own, from `stty time`), a timerfd, a socket, another terminal, or another thread or process at work is judged by silence. If it pauses like that, as a Node player may with readline open, set `quiet_ms` above its longest pause, and below `timeout_seconds`, and declare its prompt so that you needn't wait that long. Time that it spends waiting for a processor isn't silence, so on a busy machine a reply may take longer to end. A timer that sends a signal, such as `alarm`, can't be seen, so a player that reads while one is running counts as waiting. Silence alone ends no reply, so a player that only glances at the terminal between sleeps is stopped for taking too long. A reply that passes `timeout_seconds` or `max_reply_bytes` is recorded as ending that way. Answers are whole lines, so full-screen players aren't supported.
 
 **The prompt.** With `"prompt": "> "`, a reply is over as soon as it ends with that text and the player is listening, with no wait for silence. That goes for every copy, including spares and those of `check`, `diff` and `accept`.
 - If another thread or process of the player is still at work after the prompt, the reply waits until they're all asleep, so that it has what they print. It waits for no more than `quiet_ms` after the player's last output. A timer that fires thousands of times a second may count as work.
@@ -121,7 +123,7 @@ Spares don't expire, so a player that times its answers counts the time that one
 
 The proofs cover calls that return, so they don't rule out a hang or a panic. They assume that the C in src/kernel.c and src/warden.c behaves. Reading your settings from takeback.json is only tested.
 
-The proofs take each reply as it was heard, and it isn't proved that the player had finished it. If a reply is ended too soon, an unchanged lesson may diverge, and a change in the rest of a branch's last reply is missed. REVIEWS.md has cases of both.
+The proofs take each reply as it was heard, and it isn't proved that the player had finished it. If a reply is ended too soon, an unchanged lesson may diverge, and a change in the rest of a branch's last reply is missed. That can happen if a listening player pauses for `quiet_ms` or after its prompt, or has a timer that sends a signal.
 
 **Going back**
 - Proved: `:back` tries for the point that many answers above yours, and `:go` for the point that you named. If that succeeds, the copy that has control has given every turn on the way there, and each passed the comparison with the recorded one. Otherwise you keep your point and your copy.
@@ -140,7 +142,7 @@ The proofs take each reply as it was heard, and it isn't proved that the player 
 
 **Seeing and accepting changes**
 - Proved: each branch that's played for `diff` or `accept` is given its answers in order, for as long as the player asks. The points that are found to have changed are exactly those whose replies fail the comparison.
-- Proved: `accept` only records what a copy said if you named each of its changes. Changes are told apart by their `-` and `+` lines. Working those out is only tested, and they miss a change from variable text to its pattern's own spelling, such as `{digits}`.
+- Proved: `accept` only records what a copy said if you named each of its changes. Changes are told apart by their `-` and `+` lines. Working those out is only tested, against the comparison: that they have every line which fails it, and that changes which only look alike are told apart.
 - Proved: `accept` only replaces a branch by one that counts as its retake, and that has just held in a fresh copy. It removes no point and gives no consent. `:diff` and `:accept` keep your point and your copy, and an `:accept` that fails leaves the tree as it was.
 - Checked on every call, and when attempts are read: a branch is never replaced by one that's already replaced.
 - Only tested, against a model, over generated histories: which branches are played and recorded, the reasons, which branches are brought back, and that `check` never passes while a replaced branch's answers can't all be given, unless you consented for it or for one that came in its place.
@@ -162,8 +164,14 @@ The proofs take each reply as it was heard, and it isn't proved that the player 
 **Where a reply ends**
 - Proved: a reply only ends once the player is judged to be listening, has ended, or has passed a limit.
 - Proved: a player that's judged to be listening, but not surely waiting, is only taken to be asking after `quiet_ms` with no sign of activity, or at a prompt that you declared. A prompt doesn't lift `max_reply_bytes`.
+- Proved: a sure wait only ends a reply if two looks at the player's threads agreed, and found none running. The same goes for a prompt, unless `quiet_ms` has passed since the last output was read, or the reply's time is up.
 - Proved: a reply within that limit keeps all that had been read when it ended, including the prompt and any sequences, with `<copy>` for its folder. A sequence that comes just after the prompt may not have been read by then.
 - Only tested: finding the prompt, where the skipping of sequences is compared with a slow model, and refusing a bad one.
-- Only tested, with real players: judging whether the player is listening or surely waiting, noticing that it's active, and that a prompt does end a reply at once. A player that reads with an `alarm`, or with the terminal's own timeout (`stty time`), is wrongly judged to be surely waiting.
+- Only tested, with real players: judging whether the player is listening or surely waiting, noticing that it's active, that a prompt does end a reply at once, and that a part which is still at work holds it up for no more than `quiet_ms`. A player that reads with an `alarm` is wrongly judged to be surely waiting.
+- Only tested, under load: that a reply isn't ended while its answer is still on the way, or because the player or `takeback` was kept waiting for a processor.
+
+**When `play` ends**
+- Proved: it only ends if it has read `:quit` or the end of its input, has been canceled, or reports why. A wait for your next line that merely runs out isn't a reason.
+- Only tested: that nothing but a signal cancels it, and that no line is lost when it's held up.
 
 The scripts in test/ run without root's right to ignore a file's mode. They also check that no process or copy is left behind. Generated sessions are compared with a model, and run with copies that fail at any time.
