@@ -1,9 +1,5 @@
 # Notes
 
-## Open questions
-- Should a timer's brief work count as a sign of activity? For now it does, whenever it's seen, so a silent player whose timer ticks many times within `quiet_ms` may be stopped for taking too long if it has no declared prompt (bug 7 in REVIEWS.md). A busy machine makes each tick easier to see, so rule 12 may not hold for such a player.
-- Should time for which `takeback` is suspended count toward `timeout_seconds`? For now it does (bug 8 in REVIEWS.md).
-
 ## Rules that must always hold
 1. I get control at an earlier point only if every replayed reply matched the recorded one, apart from the text that I declared variable. If one didn't, I stay where I was.
 2. Going back never deletes or changes a branch, and nor does anything else that I do.
@@ -16,7 +12,7 @@
 9. A branch is only replaced once another, which has just held and takes its place, is saved. Nothing is deleted, and saved attempts still open.
 10. A lesson with no prompt has its replies ended only by a sure wait, silence, the player's end or a limit.
 11. The prompt hides nothing. It and the sequences that are skipped in looking for it stay in the recorded reply, and are compared byte for byte.
-12. A busy machine doesn't change what's recorded for a player that never pauses and stays within its limits.
+12. A busy machine doesn't change what's recorded for a player that never pauses, has no timer that does work, and stays within its limits.
 13. `play` only ends when I quit, its input ends, a signal comes, or it says why it can't go on.
 14. Every line that fails the comparison is shown as a difference, and counts as part of its point's change.
 

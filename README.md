@@ -119,6 +119,11 @@ Spares don't expire, so a player that times its answers counts the time that one
 
 **Files.** Each copy has its own lesson folder, `HOME` and `TMPDIR`, and can't create, write, rename or remove a file anywhere else, or change one's mode, owner, times or attributes. Even /tmp and /dev/shm are closed to it, and Python's multiprocessing needs the latter. That doesn't cover what a server or another program saves for it. Nor is it a defense against a hostile player, which could swap a link while its `chmod` is being checked, or set an attribute through io_uring, which isn't refused. Rarely, a `chmod` or a `touch` fails with EINTR, if a signal arrives while it's being checked (4 calls in 50,000, at 100 signals a second). With `"confine": false`, whatever a player changes outside its copy is shared by all branches. You need that on older kernels, for a player that uses /dev/shm, and in a container that has a seccomp listener of its own.
 
+## Limits
+
+- A timer's brief work counts as activity, and it's seen more often on a busy machine. So a silent player whose timer ticks many times within `quiet_ms` may be stopped for taking too long, unless you declare its prompt.
+- Time for which `takeback` is suspended, as by Ctrl-Z, counts toward `timeout_seconds`.
+
 ## What's proved, and what's only tested
 
 The proofs cover calls that return, so they don't rule out a hang or a panic. They assume that the C in src/kernel.c and src/warden.c behaves. Reading your settings from takeback.json is only tested.
