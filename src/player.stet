@@ -249,7 +249,8 @@ fn Player.find_cue(edit self, now: MonotonicTime) -> Cue? {
 fn Player.exit_status(self) -> Ending {
   if launcher.read_failure(@folder) is some(message) { fail Trouble { message } }
 
-  _ = Exec.killed_leftovers(@child)  // Unless this is asked, the runtime warns about them.
+  // Unless this is asked, the runtime warns about them. A development build warns even so.
+  _ = Exec.killed_leftovers(@child)
   match exec.wait_for_end(@child) {
     :exited(code) => :exited(code)
     :killed(signal) => :killed(signal)

@@ -260,20 +260,30 @@ def test_the_last_words_that_go_through_a_filter_are_heard():
     has(play(folder, "Ann"), "Bye, Ann.\n[takeback] point 1: the player finished")
 
 
+# Plain `stet test --scripts` makes a development build, which has no .needs file beside it. Its
+# runtime warns whenever it has to kill what a player left behind. No other build may do so.
+IS_DEVELOPMENT_BUILD = not os.path.exists(f"{PROGRAM}.needs")
+LEFTOVERS_WARNING = (
+    "Exec: a child started with group: :tree exited, and the processes that it left running were killed. "
+    "They may have had more output to write. (said once an hour)\n"
+)
+
+
 def test_whatever_a_player_leaves_behind_may_finish_but_not_stay():
     late = "sh -c 'sleep 0.1; echo Late'"
-    for leftover, last_words in [
-        (f"{late} &", "Late\n"),
-        (f"setsid {late} &", "Late\n"),
-        (f"({late} &) &", "Late\n"),
-        (f"set -m; {late} & set +m", "Late\n"),
-        ("sleep 99 &", ""),
-        ("setsid sleep 99 &", ""),
-        ("exec 3<&0; cat <&3 &", ""),
+    for leftover, last_words, is_killed in [
+        (f"{late} &", "Late\n", False),
+        (f"setsid {late} &", "Late\n", False),
+        (f"({late} &) &", "Late\n", False),
+        (f"set -m; {late} & set +m", "Late\n", False),
+        ("sleep 99 &", "", True),
+        ("setsid sleep 99 &", "", True),
+        ("exec 3<&0; cat <&3 &", "", True),
     ]:
+        warning = LEFTOVERS_WARNING if is_killed and IS_DEVELOPMENT_BUILD else ""
         for ending, words in [("exit 3", "exited with code 3"), ("kill -9 $$", "was killed by signal 9")]:
             output = play(lesson(f"{leftover}\n{ending}", quiet_ms=1000))
-            same(output, f"{last_words}[takeback] point 0: the player {words}\ntakeback> \n")
+            same(output, f"{last_words}[takeback] point 0: the player {words}\ntakeback> \n{warning}")
             same(processes(), [])
 
 
