@@ -82,24 +82,25 @@ def test_a_link_to_standard_error_leads_to_the_players_terminal():
 
 
 def test_a_player_cannot_change_files_outside_its_copy():
-    folder, outside = lesson(""), lesson("precious")
+    folder, outside = plain_folder(), plain_folder(notes="precious")
+    configure(folder, ["sh", "player"])
     os.symlink(outside, f"{folder}/shared")
     changes = [
-        f"echo more >> {outside}/player",
+        f"echo more >> {outside}/notes",
         f"echo new > {outside}/new",
         f"echo new > {folder}/new",
         "echo new > ../../new",
-        "echo more >> shared/player",
-        f"{PYTHON} -c 'import os; os.truncate(\"shared/player\", 0)'",
-        "ln shared/player twin",
-        "mv shared/player mine",
-        "rm shared/player",
+        "echo more >> shared/notes",
+        f"{PYTHON} -c 'import os; os.truncate(\"shared/notes\", 0)'",
+        "ln shared/notes twin",
+        "mv shared/notes mine",
+        "rm shared/notes",
         "mkdir shared/new",
     ]
     write(folder, "player", "".join(f"({change}) 2>/dev/null || echo refused\n" for change in changes))
     has(play(folder), "refused\n" * len(changes))
-    same(sorted(os.listdir(outside)), ["player", "takeback.json"])
-    same(open(f"{outside}/player").read(), "precious")
+    same(os.listdir(outside), ["notes"])
+    same(open(f"{outside}/notes").read(), "precious")
 
 
 def test_a_player_can_do_as_it_likes_inside_its_copy():
@@ -108,14 +109,14 @@ def test_a_player_can_do_as_it_likes_inside_its_copy():
 
 
 def test_confinement_can_be_turned_off():
-    outside = lesson("")
+    outside = plain_folder()
     play(lesson(f"echo new > {outside}/new", confine=False))
     same(open(f"{outside}/new").read(), "new\n")
 
 
 def test_a_copy_keeps_modes_and_times():
-    folder = lesson("#!/bin/sh\nstat -c %Y player", interpreter=())
-    write(folder, "takeback.json", '{"player": ["./player"]}')
+    folder = plain_folder(player="#!/bin/sh\nstat -c %Y player")
+    configure(folder, ["./player"])
     os.chmod(f"{folder}/player", 0o755)
     os.utime(f"{folder}/player", (1234, 1234))
     has(play(folder), "1234\n")
@@ -174,7 +175,7 @@ def test_a_copy_with_a_read_only_folder_is_removed():
 
 def test_no_mode_keeps_a_copy_from_being_removed_however_it_ends():
     # There's a folder of each mode inside one of each mode, and a link to one that isn't the player's.
-    outside = lesson("")
+    outside = plain_folder(notes="")
     os.chmod(outside, 0o500)
     source = f"""
     for outer in 0 1 2 3 4 5 6 7; do
@@ -208,7 +209,7 @@ def test_odd_names_and_broken_links_are_copied():
 
 
 def test_copies_are_never_made_inside_the_lesson():
-    write(".", "takeback.json", '{"player": ["true"]}')
+    configure(".", ["true"])
     has(run("play", ".", code=2), "TMPDIR is inside the lesson")
 
 
@@ -222,7 +223,7 @@ def test_only_declared_text_may_vary():
 
 
 def test_the_example_lesson():
-    folder = lesson("")
+    folder = plain_folder()
     example = os.path.join(os.path.dirname(__file__), "../examples/cafe")
     for name in ["cafe.sh", "takeback.json"]:
         shutil.copy(f"{example}/{name}", folder)

@@ -3,14 +3,8 @@
 import contextlib
 import random
 import signal
-from concurrent.futures import ThreadPoolExecutor
 
 from harness import *
-
-
-def at_once(work, cases):
-    with ThreadPoolExecutor(len(cases)) as pool:
-        list(pool.map(work, cases))
 
 
 def start_playing(folder):

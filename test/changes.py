@@ -294,7 +294,7 @@ def test_an_accept_that_is_refused_saves_nothing():
     for points in [[], ["all", "0"], ["first"]]:
         run("accept", folder, *points, code=2)
 
-    write(folder, "takeback.json", '{"player": ["./missing"]}')
+    configure(folder, ["./missing"])
     for command in [["check", folder], ["diff", folder], ["accept", folder, "all"]]:
         run(*command, code=2)
     same(attempts(folder), before)

@@ -14,7 +14,7 @@ def test_check_shows_which_branches_hold():
     play(folder, "tea", "yes", ":back", "no", ":go 0", "coffee", "no")
     has(run("check", folder), "3 holding, 0 diverging, 0 retaken\n")
 
-    attempts = open(f"{folder}/.takeback/attempts.jsonl").read()
+    before = attempts(folder)
     write(folder, "player", CAFE.replace("Milk", "Lemon"))
     same(
         run("check", folder, code=1),
@@ -26,7 +26,7 @@ branch 5 ("coffee" "no") holds
 1 holding, 2 diverging, 0 retaken
 """,
     )
-    same(open(f"{folder}/.takeback/attempts.jsonl").read(), attempts)
+    same(attempts(folder), before)
 
 
 def test_a_new_ending_or_a_hang_is_a_divergence():

@@ -9,12 +9,16 @@ import subprocess
 import sys
 import tempfile
 import time
+from concurrent.futures import ThreadPoolExecutor
 
 PROGRAM = os.environ["PROGRAM"]
 PYTHON = os.path.realpath(sys.executable)
 SCRATCH = os.path.realpath(tempfile.mkdtemp(prefix="scratch-", dir="."))
 ENV = {**os.environ, "TMPDIR": SCRATCH}
 GREETING = "[takeback] :help lists the commands\n"
+
+# With this for quiet_ms, a reply times out before silence can end it.
+ENDLESS_QUIET_MS = 3_600_000
 
 # Root may ignore a file's mode, and a designer may not. So what these scripts start goes without
 # CAP_DAC_OVERRIDE, CAP_DAC_READ_SEARCH and CAP_FOWNER. For other users, this changes nothing.
@@ -28,11 +32,22 @@ def write(folder, name, text):
         file.write(text)
 
 
+def plain_folder(**files):
+    """Makes a folder that has these texts in it, by name, and returns its path."""
+    folder = os.path.abspath(tempfile.mkdtemp(prefix="folder-", dir="."))
+    for name, text in files.items():
+        write(folder, name, text)
+    return folder
+
+
+def configure(folder, player, **settings):
+    write(folder, "takeback.json", json.dumps({"player": player, **settings}))
+
+
 def lesson(source, interpreter=("sh",), **settings):
     """Makes a lesson whose player is this script, and returns its folder."""
-    folder = os.path.abspath(tempfile.mkdtemp(prefix="lesson-", dir="."))
-    write(folder, "player", source)
-    write(folder, "takeback.json", json.dumps({"player": [*interpreter, "player"], **settings}))
+    folder = plain_folder(player=source)
+    configure(folder, [*interpreter, "player"], **settings)
     return folder
 
 
@@ -84,6 +99,12 @@ def eventually(condition):
         time.sleep(0.02)
 
 
+def at_once(work, cases, most=None):
+    """Does the work for each case in a thread, with no more than `most` running at a time."""
+    with ThreadPoolExecutor(most or len(cases)) as pool:
+        list(pool.map(work, cases))
+
+
 class Sitting:
     """The play command on a terminal, as a designer would run it."""
 
@@ -105,6 +126,11 @@ class Sitting:
     def type(self, line, until):
         os.write(self.terminal, line.encode() + b"\n")
         return self.read_until(until)
+
+    def park(self, points):
+        """Waits at the prompt "> " until spares are parked at these points, and returns every copy's processes."""
+        eventually(lambda: f"parked at points {points}" in self.type(":spares", until="> "))
+        return processes()
 
     def quit(self):
         os.write(self.terminal, b"\x04")

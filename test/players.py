@@ -1,7 +1,6 @@
 #!/usr/bin/env python3
 """Where a reply ends, with real players that wait for input in different ways."""
 import signal
-from concurrent.futures import ThreadPoolExecutor
 
 from harness import *
 
@@ -66,7 +65,7 @@ def test_a_wait_for_the_terminal_ends_a_reply_without_any_silence():
         "in_thread(lambda: poll(0))",
         "subprocess.run([sys.executable, '-c', 'import select; select.select([0], [], [])'], stdin=open('/dev/tty'), start_new_session=True)",
     ]:
-        play_pausing("pass", wait, quiet_ms=3_600_000)
+        play_pausing("pass", wait, quiet_ms=ENDLESS_QUIET_MS)
 
 
 def test_silence_ends_a_reply_if_the_player_has_a_timer_too():
@@ -82,7 +81,7 @@ def test_silence_ends_a_reply_if_part_of_the_player_never_rests():
 
 
 def test_a_timer_that_is_a_descriptor_does_not_end_a_reply():
-    play_pausing("select.select([0, timer(100_000_000)], [], [])", "pass", quiet_ms=3_600_000)
+    play_pausing("select.select([0, timer(100_000_000)], [], [])", "pass", quiet_ms=ENDLESS_QUIET_MS)
 
 
 def test_a_wait_for_a_key_by_the_terminals_own_timeout_does_not_end_a_reply():
@@ -109,7 +108,7 @@ takeback> \n""",
 
 def test_silence_or_a_prompt_ends_a_reply_if_the_terminals_timeout_is_longer():
     source = "stty -icanon min 0 time 250; printf 'Key? '; key=$(dd bs=1 count=1 2>/dev/null); echo \"[$key]\""
-    for settings in [{}, {"prompt": "? ", "quiet_ms": 3_600_000}]:
+    for settings in [{}, {"prompt": "? ", "quiet_ms": ENDLESS_QUIET_MS}]:
         has(play(lesson(source, **settings), "x"), "[x]\n[takeback] point 1: the player finished")
 
 
@@ -119,7 +118,7 @@ def test_a_helper_on_a_terminal_of_its_own_does_not_end_a_reply():
 
 
 def test_a_wait_for_the_terminal_inside_another_wait_ends_a_reply():
-    play_pausing("pass", "select.select([nested(0)], [], [])", quiet_ms=3_600_000, timeout_seconds=5)
+    play_pausing("pass", "select.select([nested(0)], [], [])", quiet_ms=ENDLESS_QUIET_MS, timeout_seconds=5)
 
 
 def test_a_player_is_only_surely_waiting_if_nothing_but_an_answer_can_wake_it():
@@ -153,19 +152,17 @@ watched = [{}]
     ]
     inside = ["os.pipe()[0]", "os.eventfd(0)", "libc.signalfd(-1, bytes(128), 0)", "os.pidfd_open(os.getpid())"]
     outside = ["libc.timerfd_create(1, 0)", "libc.inotify_init()", "ends[0]", "os.openpty()[0]", "os.openpty()[1]", "foreign_tty()"]
-    cases = [(f"0, {other}", 3_600_000, other in inside) for other in inside + outside]
+    cases = [(f"0, {other}", ENDLESS_QUIET_MS, other in inside) for other in inside + outside]
     cases += [(f"0, {other}", 1, True) for other in outside]
     cases += [(other, 1, False) for other in inside + outside]
 
-    def judge(case, wait):
-        watched, quiet_ms, asks = case
+    def judge(case):
+        watched, quiet_ms, asks, wait = case
         folder = lesson(source.format(watched, wait), [PYTHON, "-S"], quiet_ms=quiet_ms, timeout_seconds=10 if asks else 1)
         ending = "" if asks else "[takeback] point 0: the player was stopped for taking too long\ntakeback> \n"
-        same((case, wait, play(folder)), (case, wait, ending))
+        same((case, play(folder)), (case, ending))
 
-    with ThreadPoolExecutor(8) as pool:
-        for judged in [pool.submit(judge, case, wait) for case in cases for wait in waits]:
-            judged.result()
+    at_once(judge, [(*case, wait) for case in cases for wait in waits], most=8)
 
 
 def prints_more_after_one_key(folder):
@@ -196,7 +193,7 @@ os.write(1, b"Too late"); select.select([0], [], [])
 """
 
     def judge(case):
-        folder = lesson(source.format(**case), [PYTHON, "-S"], quiet_ms=3_600_000, spares=0)
+        folder = lesson(source.format(**case), [PYTHON, "-S"], quiet_ms=ENDLESS_QUIET_MS, spares=0)
         play(folder, "")
         said = "Too late" if prints_more_after_one_key(folder) else ""
         same((case, run("tree", folder)), (case, f'0 (start) → Key?\n1 "" → {said}\n'))
@@ -214,8 +211,7 @@ os.write(1, b"Too late"); select.select([0], [], [])
             "os.read(0, 1); select.select([0], [], [])",
         ]
     ]
-    with ThreadPoolExecutor(12) as pool:
-        list(pool.map(judge, cases))
+    at_once(judge, cases, most=12)
 
 
 def test_a_child_may_do_the_reading():
@@ -224,7 +220,7 @@ def test_a_child_may_do_the_reading():
 
 
 def test_an_answer_with_no_reply_is_still_a_turn():
-    folder = lesson("stty -echo; while read line; do :; done", quiet_ms=3_600_000)
+    folder = lesson("stty -echo; while read line; do :; done", quiet_ms=ENDLESS_QUIET_MS)
     play(folder, *["x"] * 200)
     same(len(run("tree", folder).splitlines()), 201)
 

@@ -9,7 +9,7 @@ TOO_SLOW = "the player was stopped for taking too long"
 
 def prompted(source, interpreter=("bash",), **settings):
     """Makes a lesson whose replies would time out before silence could end one."""
-    return lesson(source, interpreter, **{"prompt": "> ", "quiet_ms": 3_600_000, **settings})
+    return lesson(source, interpreter, **{"prompt": "> ", "quiet_ms": ENDLESS_QUIET_MS, **settings})
 
 
 def test_a_prompt_ends_the_replies_of_every_copy():
@@ -178,7 +178,7 @@ def test_a_reply_without_the_prompt_ends_at_silence_or_a_sure_wait():
 
 
 def test_no_prompt_is_assumed_unless_it_is_declared():
-    has(play(lesson(TYPO, ["bash"], quiet_ms=3_600_000, timeout_seconds=1)), TOO_SLOW)
+    has(play(lesson(TYPO, ["bash"], quiet_ms=ENDLESS_QUIET_MS, timeout_seconds=1)), TOO_SLOW)
 
 
 def test_a_prompt_ends_nothing_until_the_player_listens():
@@ -232,8 +232,7 @@ def test_spares_are_parked_at_a_prompt():
     sitting.read_until("> ")
     for answer in "abc":
         sitting.type(answer, until="> ")
-    eventually(lambda: "parked at points [0, 1, 2]" in sitting.type(":spares", until="> "))
-    running = processes()
+    running = sitting.park([0, 1, 2])
     assert int(sitting.type(":back", until="> ").split("pid ")[1].removesuffix("> ")) in running
     sitting.quit()
 
@@ -244,8 +243,7 @@ def test_an_edit_to_the_prompt_takes_effect_at_the_next_command():
     sitting.read_until("> ")
 
     def declare(prompt, timeout_seconds):
-        settings = {"player": ["bash", "player"], "quiet_ms": 3_600_000, "timeout_seconds": timeout_seconds}
-        write(folder, "takeback.json", json.dumps({**settings, "prompt": prompt}))
+        configure(folder, ["bash", "player"], prompt=prompt, quiet_ms=ENDLESS_QUIET_MS, timeout_seconds=timeout_seconds)
 
     declare("? ", 1)
     same(sitting.type("a", until="> "), "a\n> ")
@@ -260,7 +258,7 @@ def test_an_edit_to_the_prompt_takes_effect_at_the_next_command():
 def test_attempts_that_ended_at_silence_hold_once_a_prompt_is_declared():
     folder = lesson(TYPO, ["bash"])
     play(folder, "tea", "yes")
-    write(folder, "takeback.json", '{"player": ["bash", "player"], "prompt": "> ", "quiet_ms": 3600000}')
+    configure(folder, ["bash", "player"], prompt="> ", quiet_ms=ENDLESS_QUIET_MS)
     has(run("check", folder), "1 holding, 0 diverging")
 
 

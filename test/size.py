@@ -48,7 +48,7 @@ for _ in range(2000):
     os.write(1, b"\\x1b[1mword\\x1b[m line\\n" * 1500); select.select([0], [], [], 0.002)
 os.write(1, b"> "); select.select([0], [], [], 600)
 """
-    folder = lesson(source, [PYTHON], prompt="> ", quiet_ms=3_600_000, max_reply_bytes=10**8, timeout_seconds=60)
+    folder = lesson(source, [PYTHON], prompt="> ", quiet_ms=ENDLESS_QUIET_MS, max_reply_bytes=10**8, timeout_seconds=60)
     output = play(folder)
     same((len(output), output[-8:]), (51_000_003, "line\n> \n"))
 

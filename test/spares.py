@@ -6,11 +6,6 @@ from harness import *
 PLAYER = 'while printf "pid $$ has $(cat notes 2>&-)> "; read line; do printf $line >> notes; done'
 
 
-def park(sitting, points):
-    eventually(lambda: f"parked at points {points}" in sitting.type(":spares", until="> "))
-    return processes()
-
-
 def pid_in(output):
     return int(output.split("pid ")[1].split()[0])
 
@@ -28,21 +23,21 @@ def begin(links={}, **settings):
 
 def test_going_back_uses_a_spare_with_its_own_files():
     _, sitting = begin()
-    running = park(sitting, [1, 2, 3])
+    running = sitting.park([1, 2, 3])
     same(len(running), 4)
     assert pid_in(sitting.type(":back 2", until="has ab> ")) in running
 
     sitting.type("x", until="has abx> ")
     sitting.type("y", until="has abxy> ")
     sitting.type("z", until="has abxyz> ")
-    park(sitting, [2, 5, 6])
+    sitting.park([2, 5, 6])
     sitting.type(":go 4", until="has abcd> ")
     sitting.quit()
 
 
 def test_an_edit_retires_the_spares():
     folder, sitting = begin()
-    running = park(sitting, [1, 2, 3])
+    running = sitting.park([1, 2, 3])
     before = os.stat(f"{folder}/player")
     write(folder, "player", PLAYER.replace("line", "text"))
     os.utime(f"{folder}/player", ns=(before.st_atime_ns, before.st_mtime_ns))
@@ -56,7 +51,7 @@ def test_an_edit_that_was_undone_retires_the_spares_that_saw_it():
     sitting.read_until("> ")
     write(folder, "draft", "")
     sitting.type("a", until="has a> ")
-    running = park(sitting, [0])
+    running = sitting.park([0])
     os.remove(f"{folder}/draft")
     assert pid_in(sitting.type(":back", until="has > ")) not in running
     sitting.quit()
@@ -64,11 +59,11 @@ def test_an_edit_that_was_undone_retires_the_spares_that_saw_it():
 
 def test_an_edit_to_a_linked_file_retires_the_spares():
     folder = lesson('word=$(cat words); while printf "$word> "; read line; do :; done')
-    os.symlink(f"{lesson('old')}/player", f"{folder}/words")
+    os.symlink(f"{plain_folder(words='old')}/words", f"{folder}/words")
     sitting = Sitting(folder)
     sitting.read_until("> ")
     sitting.type("a", until="> ")
-    park(sitting, [0])
+    sitting.park([0])
     write(folder, "words", "new")
     has(sitting.type(":back", until="\nold> "), "the lesson diverges at point 0")
     sitting.quit()
@@ -76,14 +71,13 @@ def test_an_edit_to_a_linked_file_retires_the_spares():
 
 def test_an_edit_in_a_linked_folder_retires_the_spares():
     folder = lesson('printf "Tea?> "; read a; printf "$(cat words/q)> "; read b; printf "Sugar?> "; read c')
-    words = lesson("")
-    write(words, "q", "Milk?")
+    words = plain_folder(q="Milk?")
     os.symlink(words, f"{folder}/words")
     sitting = Sitting(folder)
     sitting.read_until("> ")
     sitting.type("tea", until="> ")
     sitting.type("yes", until="> ")
-    park(sitting, [0, 1])
+    sitting.park([0, 1])
     write(words, "q", "Lemon?")
     has(sitting.type(":back", until="Milk?> "), "the lesson diverges at point 1")
     has(sitting.read_until("Sugar?> "), "+ Lemon?> \n[takeback] you're still at point 2")
@@ -91,49 +85,49 @@ def test_an_edit_in_a_linked_folder_retires_the_spares():
 
 
 def goes_back_to_a_spare(sitting, points):
-    running = park(sitting, points)
+    running = sitting.park(points)
     return pid_in(sitting.type(":back", until="> ")) in running
 
 
 def test_links_that_loop_or_lead_nowhere_cost_no_spares():
-    words = lesson("")
-    for name, target in {"again": ".", "knot": "knot", "later": "nothing", "caf\udce9": "player"}.items():
+    words = plain_folder(notes="")
+    for name, target in {"again": ".", "knot": "knot", "later": "nothing", "caf\udce9": "notes"}.items():
         os.symlink(target, f"{words}/{name}")
     os.mkdir(f"{words}/th\udce9")
     write(words, "th\udce9/q", "old")
     _, sitting = begin({"words": words, "here": ".", "knot": "knot"}, spares=1)
     assert goes_back_to_a_spare(sitting, [3])
 
-    park(sitting, [2])
+    sitting.park([2])
     write(words, "th\udce9/q", "new")
     assert not goes_back_to_a_spare(sitting, [2])
     sitting.quit()
 
 
 def test_an_edit_is_noticed_behind_more_links_than_a_path_may_have():
-    folders = [lesson("") for _ in range(50)]
+    folders = [plain_folder(notes="old") for _ in range(50)]
     for folder, following in zip(folders, folders[1:]):
         os.symlink(following, f"{folder}/next")
     _, sitting = begin({"next": folders[0]}, spares=1)
-    park(sitting, [3])
-    write(folders[-1], "player", "new")
+    sitting.park([3])
+    write(folders[-1], "notes", "new")
     assert not goes_back_to_a_spare(sitting, [3])
     sitting.quit()
 
 
 def has_no_spares(sitting):
     time.sleep(0.3)
-    return len(park(sitting, [])) == 1
+    return len(sitting.park([])) == 1
 
 
 def test_a_lesson_has_no_spares_while_its_links_lead_to_too_many_names():
-    words = tempfile.mkdtemp(dir=os.getcwd())
+    words = plain_folder()
     for number in range(5000):
         write(words, str(number), "")
     _, sitting = begin({"words": words}, spares=1)
     assert goes_back_to_a_spare(sitting, [3])
 
-    park(sitting, [2])
+    sitting.park([2])
     write(words, "one more", "")
     assert not goes_back_to_a_spare(sitting, [2])
     assert has_no_spares(sitting)
@@ -145,7 +139,7 @@ def test_a_lesson_has_no_spares_while_its_links_lead_to_too_many_names():
 
 
 def test_a_link_to_the_whole_disk_or_to_an_unlistable_folder_means_no_spares():
-    closed = lesson("")
+    closed = plain_folder(notes="")
     os.chmod(closed, 0o100)
     for target in ["/", closed]:
         _, sitting = begin({"far": target})
