@@ -78,4 +78,63 @@ def test_a_kill_loses_no_finished_turn():
     has(play(folder, ":go 1"), "you're at point 1")
 
 
+def test_a_command_that_is_refused_or_diverges_leaves_me_where_i_was():
+    source = """\
+while printf '[%s]> ' "$(cat notes)"; read -r a; do
+  [ "$a" = bye ] && exit 3
+  printf %s "$a" >> notes
+done
+"""
+    folder = lesson(source)
+    write(folder, "notes", "+")
+    same(
+        play(folder, "a", "::b", ":back 3", ":back 2", "c", ":go 9", ":go x", ":undo", ":go 2", "bye", "more", ":quit", ":back"),
+        """\
+[+]> a
+[+a]> :b
+[+a:b]> :back 3
+[takeback] this branch has 2 answers to take back
+[+a:b]> :back 2
+[takeback] you're at point 0, the opening
+[+]> c
+[+c]> :go 9
+[takeback] there's no point 9
+[+c]> :go x
+[takeback] expected a number, and not "x"
+[+c]> :undo
+[takeback] that isn't a command; :help lists them
+[+c]> :go 2
+[takeback] you're at point 2, after ":b"
+[+a:b]> bye
+[takeback] point 4: the player exited with code 3
+takeback> more
+[takeback] the player has ended
+takeback> :quit
+""",
+    )
+
+    write(folder, "player", source.replace("exit 3\n", 'exit 3\n  [ "$a" = c ] && a=C\n'))
+    same(
+        play(folder, "a", ":go 3", "d"),
+        """\
+[+]> a
+[+a]> :go 3
+[takeback] the lesson diverges at point 3, after "c"
+    c
+  - [+c]> \n\
+  + [+C]> \n\
+[takeback] you're still at point 1; :retake 3 records what it says now
+[+a]> d
+[+ad]> \n""",
+    )
+
+
+def test_the_attempts_may_be_kept_elsewhere_through_a_link():
+    folder, elsewhere = diary(), plain_folder()
+    os.symlink(elsewhere, f"{folder}/.takeback")
+    play(folder, "a")
+    same(os.listdir(elsewhere), ["attempts.jsonl"])
+    has(run("check", folder), "1 holding, 0 diverging")
+
+
 run_tests(globals())

@@ -347,4 +347,75 @@ def test_help_describes_the_commands():
         has(output, words)
 
 
+def test_changes_that_only_look_alike_are_named_separately():
+    folder = lesson("echo 'One?'; read a; printf '\\033Good\\n'\nread b; echo '<1b>Good'\nread c\n")
+    save_attempts(folder, [point(0, None, None, "One?\n"), point(1, 0, "a", "a\nGood\n"), point(2, 1, "b", "b\nGood\n")])
+    same(
+        play(folder, ":diff", ":accept 1", ":accept 2 1"),
+        """\
+One?
+:diff
+point 1, after "a"
+    a
+  - Good
+  + <1b>Good
+point 2, after "b"
+    b
+  - Good
+  + <1b>Good
+2 changed, 0 not reached
+:accept 1
+branch 2 ("a" "b") is kept: point 2 changed too
+0 replaced, 1 kept
+:accept 2 1
+branch 2 ("a" "b") is replaced by branch 4
+1 replaced, 0 kept
+""",
+    )
+
+
+def test_a_change_to_an_ending_or_to_the_last_line_break_is_shown():
+    source = """\
+echo "$HOME"; read a
+case $a in
+  a) printf Bye;;
+  b) echo Bye; kill -9 $$;;
+  c) echo Bye; read b; echo Thanks; exit 4;;
+  d) exit 0;;
+esac
+"""
+    folder = lesson(source)
+    points = [
+        point(0, None, None, "<copy>/home\n"),
+        point(1, 0, "a", "a\nBye\n", {"exited": 0}),
+        point(2, 0, "b", "b\nBye\n", {"exited": 0}),
+        point(3, 0, "c", "c\nBye\n"),
+        point(4, 3, "x", "x\nThanks\n", "timed_out"),
+        point(5, 0, "d", "d\n"),
+        point(6, 5, "x", "x\n", "too_long"),
+    ]
+    save_attempts(folder, points)
+    same(
+        run("diff", folder, code=1),
+        """\
+point 1, after "a"
+    a
+  - Bye
+  + Bye
+  - [a line break at the end]
+  + [no line break at the end]
+point 2, after "b"
+  - [the player finished]
+  + [the player was killed by signal 9]
+point 4, after "x"
+  - [the player was stopped for taking too long]
+  + [the player exited with code 4]
+point 5, after "d"
+  - [the player asked for an answer]
+  + [the player finished]
+4 changed, 1 not reached
+""",
+    )
+
+
 run_tests(globals())

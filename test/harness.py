@@ -67,6 +67,18 @@ def attempts(folder):
     return open(f"{folder}/.takeback/attempts.jsonl").read()
 
 
+def point(number, parent, answer, reply, ending="asks"):
+    """Returns a point as it's saved. An opening has None for its parent and its answer."""
+    origin = {} if parent is None else {"parent": parent, "answer": answer}
+    return {"point": number, **origin, "ending": ending, "reply": base64.b64encode(reply.encode()).decode()}
+
+
+def save_attempts(folder, lines, torn_line=""):
+    os.makedirs(f"{folder}/.takeback", exist_ok=True)
+    whole = "".join(json.dumps(line, separators=(",", ":")) + "\n" for line in lines)
+    write(folder, ".takeback/attempts.jsonl", whole + torn_line)
+
+
 def replies(folder):
     """Returns the text of each saved reply, in order of point."""
     return [base64.b64decode(json.loads(line)["reply"]).decode() for line in attempts(folder).splitlines()]

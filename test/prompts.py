@@ -269,4 +269,27 @@ def test_a_bad_prompt_is_refused():
     )
 
 
+def test_a_player_that_never_rests_is_heard_at_its_prompt_until_it_prints_too_much():
+    source = """\
+while :; do :; done &
+printf '> '; read a
+printf 'Right\\n> '; read b
+printf 'Not right\\n> '; read c
+"""
+    same(
+        play(lesson(source, prompt="> ", max_reply_bytes=12, spares=0), "a >", "b", ":tree"),
+        """\
+> a >
+Right
+> b
+Not right
+[takeback] point 2: the player was stopped for printing too much
+takeback> :tree
+0 (start) → >
+1 "a >" → Right >
+2 "b" → Not right [was stopped for printing too much]  ← you are here
+takeback> \n""",
+    )
+
+
 run_tests(globals())

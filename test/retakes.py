@@ -158,4 +158,45 @@ def test_an_interrupted_retake_saves_no_consent():
         same(attempts(folder), before)
 
 
+def test_saved_consents_and_replacements_count_unless_they_are_damaged():
+    folder = lesson(TEA + "if [ $a = tea ]; then echo Closed; exit 3; fi\necho Bye\n")
+    lines = [
+        point(0, None, None, "Tea?\n"),
+        point(1, 0, "tea", "tea\nMilk?\n"),
+        point(2, 1, "yes", "yes\nThanks\n", {"exited": 0}),
+        point(3, 0, "tea", "tea\nClosed\n", {"exited": 3}),
+        {"branch": 2, "retaken_anyway_as": 3},
+        point(4, 0, "no", "no\nBy\n", {"exited": 0}),
+        point(5, 0, "no", "no\nBye\n", {"exited": 0}),
+        {"marked_branch": 4, "replaced_by": 5},
+    ]
+    save_attempts(folder, lines, torn_line='{"point":6,"par')
+    same(
+        run("check", folder),
+        """\
+branch 2 ("tea" "yes") diverges at point 1, and was retaken as branch 3
+branch 3 ("tea") holds
+branch 5 ("no") holds
+2 holding, 0 diverging, 1 retaken
+""",
+    )
+    same(
+        run("tree", folder, "--all"),
+        """\
+0 (start) → Tea?
+├ 1 "tea" → Milk?
+│ 2 "yes" → Thanks [finished]
+├ 3 "tea" → Closed [exited with code 3]
+├ 4 "no" → By [finished]
+└ 5 "no" → Bye [finished]
+""",
+    )
+
+    save_attempts(folder, [*lines, {"marked_branch": 5, "replaced_by": 4}])
+    same(
+        run("accept", folder, "all", code=2),
+        f"takeback: line 9 of {folder}/.takeback/attempts.jsonl is damaged: its replacement is out of place\n",
+    )
+
+
 run_tests(globals())
