@@ -1,19 +1,14 @@
 // One copy of a lesson's player, running on a pseudo-terminal.
-import exec
 import net
-import system
-import tasks
 import ./activity { Thread }
-import ./launcher
 import ./players { News }
+import ./process { PlayerProcess }
 import ./prompt { ends_with_prompt }
 import ./settings { Settings }
 import ./silence { Silence }
 import ./story { Answer, Ending, Reply }
 import ./styles { Stripped }
 import ./syscalls { Processor }
-import ./trouble { Interrupted, Trouble }
-import ./warden { Warden }
 
 // This stands for the copy's folder in a reply, since no two copies have the same one.
 const folder_placeholder = "<copy>"
@@ -22,12 +17,8 @@ const folder_placeholder = "<copy>"
 type Cue = sure_wait | silence | prompt
 
 pub type Player {
-  child: exec.Child,
-  terminal: net.ConnId,
-  warden: Warden?,  // It's only kept so that it lasts as long as the player.
-  folder: Path,
+  process: PlayerProcess,
   settings: Settings,
-  processor: Processor?,
   text: List<u8> = [],  // all that it has printed since its last reply ended
   is_replying: Bool = true,
   answer: Answer = "",  // the last that it was sent
@@ -41,62 +32,11 @@ pub type Player {
   searched_to: Size = 0,
 }
 
-// Every copy gets the same kind of terminal, so that a story doesn't depend on the designer's.
-fn start_options(folder: Path, settings: Settings) -> exec.Start {
-  var modes = exec.TerminalModes {}
-  modes.set([:onlcr], false)  // Lines end in a plain LF.
-
-  exec.Start {
-    input: :terminal,
-    output: :terminal,
-    error: :terminal,
-    rows: 24,
-    columns: 80,
-    terminal_modes: modes,
-    group: :tree(settings.quiet),  // What it leaves behind has this long to finish printing.
-    folder: "{folder}/lesson",
-    settings: [
-      exec.EnvVar { name: "TERM", value: "xterm" },
-      exec.unset("COLUMNS"),
-      exec.unset("LINES"),
-      exec.any_env("HOME", "{folder}/home"),
-      exec.any_env("TMPDIR", "{folder}/tmp"),
-      exec.unset("XDG_CACHE_HOME"),
-      exec.unset("XDG_CONFIG_HOME"),
-      exec.unset("XDG_DATA_HOME"),
-      exec.unset("XDG_STATE_HOME"),
-    ],
-  }
-}
-
-fn start_warden(folder: Path) -> Warden {
-  Warden.start("{folder}") catch e { fail Trouble { message: launcher.cannot_confine(e.message) } }
-}
-
 // `folder` is absolute, and has the folders lesson, home and tmp in it.
 pub fn Player.start(folder: Path, settings: Settings, processor: Processor?) -> Player {
-  warden: Warden? = if settings.is_confined { start_warden(folder) } else { none }
-  child = match exec.start(launcher.command(folder, settings), start_options(folder, settings)) {
-    :started(started) => started
-    :not_runnable => fail Trouble { message: "the player's command can't be run" }
-    :failed(:canceled) => fail Interrupted {}
-    :failed(reason) => fail Trouble { message: "can't start a copy of the player: {reason}" }
-  }
-
-  terminal = Exec.stream(child, :input) else panic("the input is a terminal")
+  process = PlayerProcess.start(folder, settings, processor)
   now = Clock.monotonic()
-  silence = Silence.new(now)
-  Player {
-    child,
-    terminal,
-    warden,
-    folder,
-    settings,
-    processor,
-    asked_at: now,
-    printed_at: now,
-    silence,
-  }
+  Player { process, settings, asked_at: now, printed_at: now, silence: Silence.new(now) }
 }
 
 pub fn Player.send(edit self, answer: Answer) {
@@ -106,9 +46,7 @@ pub fn Player.send(edit self, answer: Answer) {
   @searched_to = @text.size
   @asked_at = Clock.monotonic()
   @silence = Silence.new(@asked_at)
-
-  // If it has exited or stopped reading, the next polls find that out.
-  _ = tasks.limit_waits(@settings.timeout, () => Net.write(@terminal, "{answer}\r"))
+  @process.type_line(answer, @settings.timeout)
 }
 
 // Whether this text has all that was read from the terminal, during the function that asks.
@@ -129,8 +67,7 @@ fn Player.drain(edit self) {
       @silence == old @silence and @printed_at == old @printed_at
     }
 
-    :ok(count) = Net.read_some(@terminal, edit @text, 1 << 16) else return
-    if count == 0 { return }
+    if not @process.read_some(edit @text) { return }
     @printed_at = Clock.monotonic()
     @silence = Silence.new(@printed_at)
   }
@@ -161,12 +98,6 @@ spec fn has_seen_it_at_rest() -> Bool {
   }
 }
 
-// Whether these threads, which have just been observed, were all asleep at once. One can wake
-// another while they're being read, so it takes a second observation to know.
-fn Player.is_at_rest(self, threads: [Thread]) -> Bool {
-  not activity.is_running(threads) and activity.observe(Exec.pid(@child), @processor) == threads
-}
-
 // Whether all that it has printed has been searched, and ends with a declared prompt.
 spec fn Player.is_at_prompt(self) -> Bool {
   @settings.prompt is some(prompt)
@@ -186,7 +117,7 @@ fn Player.has_stopped_at_prompt(edit self, threads: [Thread], now: MonotonicTime
 
   // One thread may be listening while another has more to print.
   has_had_its_time = now - @printed_at >= @settings.quiet or @is_out_of_time(now)
-  (has_had_its_time or @is_at_rest(threads)) and @has_printed_no_more()
+  (has_had_its_time or @process.is_at_rest(threads)) and @has_printed_no_more()
 }
 
 // Call this once it has been seen to listen, with these threads.
@@ -220,7 +151,7 @@ fn Player.find_cue(edit self, now: MonotonicTime) -> Cue? {
     has_seen_it_at_rest() or now - @printed_at >= @settings.quiet or @is_out_of_time(now)
   }
 
-  threads = activity.observe(Exec.pid(@child), @processor) else []
+  threads = @process.observe() else []
   readers = threads.filter(thread => thread.role is :reading | :listening)
   cue: Cue? = match activity.judge(threads) {
     :busy => {
@@ -231,7 +162,7 @@ fn Player.find_cue(edit self, now: MonotonicTime) -> Cue? {
     // Readers that haven't woken since the last reply never got the answer, as when their terminal
     // doesn't take Enter for the end of a line.
     :waiting | :maybe_waiting if readers == @last_readers => none
-    :waiting => if @is_at_rest(threads) { :sure_wait } else { none }
+    :waiting => if @process.is_at_rest(threads) { :sure_wait } else { none }
     :maybe_waiting => if @has_stopped_at_prompt(threads, now) {
       :prompt
     } else if @has_fallen_silent(threads, now) {
@@ -244,19 +175,6 @@ fn Player.find_cue(edit self, now: MonotonicTime) -> Cue? {
   if cue is not none { @last_readers = readers }
 
   cue
-}
-
-fn Player.exit_status(self) -> Ending {
-  if launcher.read_failure(@folder) is some(message) { fail Trouble { message } }
-
-  // Unless this is asked, the runtime warns about them. A development build warns even so.
-  _ = Exec.killed_leftovers(@child)
-  match exec.wait_for_end(@child) {
-    :exited(code) => :exited(code)
-    :killed(signal) => :killed(signal)
-    :timed_out => fail Interrupted {}
-    :gone => panic("a player isn't polled once it has ended")
-  }
 }
 
 fn Player.find_ending(edit self) -> Ending? {
@@ -279,8 +197,8 @@ fn Player.find_ending(edit self) -> Ending? {
 
   @drain()
   now = Clock.monotonic()
-  ending: Ending? = if Exec.has_ended(@child) {
-    @exit_status()
+  ending: Ending? = if @process.collect_exit() is some(exit) {
+    exit
   } else if not @is_replying {
     none
   } else if @find_cue(now) is some(cue) {
@@ -305,7 +223,7 @@ pub fn Player.poll(edit self) -> News {
   claim if succeeds {
     heard = old @text + result.text
     match result.reply {
-      some(reply) => reply.text == heard.replace(@folder.display(), folder_placeholder)
+      some(reply) => reply.text == heard.replace(@process.folder.display(), folder_placeholder)
       none => @text == heard
     }
   }
@@ -322,9 +240,8 @@ pub fn Player.poll(edit self) -> News {
 
   if ending is :timed_out | :too_long { @stop() }
   @is_replying = false
-  whole = replace(edit @text, []).replace(@folder.display(), folder_placeholder)
+  whole = replace(edit @text, []).replace(@process.folder.display(), folder_placeholder)
   News { text, reply: Reply { text: whole, ending } }
 }
 
-// Kills the player and every process that it has started.
-pub fn Player.stop(self) { _ = exec.stop(@child, :kill, 0s) }
+pub fn Player.stop(self) { @process.kill() }
