@@ -1,51 +1,40 @@
-// One copy of a lesson's player, running on a pseudo-terminal.
+// One copy of a lesson's player, and where each of its replies ends. `find_ending` decides that,
+// and `find_cue` has the ways in which a player that's still running can show that it's asking.
 import net
 import ./activity { Thread }
+import ./hearing { Hearing }
 import ./players { News }
 import ./process { PlayerProcess }
 import ./prompt { ends_with_prompt }
 import ./settings { Settings }
-import ./silence { Silence }
 import ./story { Answer, Ending, Reply }
-import ./styles { Stripped }
 import ./syscalls { Processor }
 
 // This stands for the copy's folder in a reply, since no two copies have the same one.
 const folder_placeholder = "<copy>"
 
 // What shows that a player which is listening has finished its reply.
-type Cue = sure_wait | silence | prompt
+type Sign = sure_wait | silence | prompt
+
+// `readers` are the threads that were listening when the sign was seen.
+type Cue { sign: Sign, readers: List<Thread> }
 
 pub type Player {
   process: PlayerProcess,
   settings: Settings,
-  text: List<u8> = [],  // all that it has printed since its last reply ended
-  is_replying: Bool = true,
-  answer: Answer = "",  // the last that it was sent
-  asked_at: MonotonicTime,
-  printed_at: MonotonicTime,
-  silence: Silence,                 // since it was last seen to print or to be busy
+  text: List<u8> = [],              // all that it has printed since its last reply ended
+  hearing: Hearing?,                // none between replies
   last_readers: List<Thread> = [],  // the threads that were waiting when its last reply ended
-  // The prompt is looked for in `searched`, which stands for the part of `text` from when the
-  // answer was sent up to `searched_to`. It's kept so that a long reply is only gone through once.
-  searched: Stripped = Stripped.new(),
-  searched_to: Size = 0,
 }
 
 // `folder` is absolute, and has the folders lesson, home and tmp in it.
 pub fn Player.start(folder: Path, settings: Settings, processor: Processor?) -> Player {
   process = PlayerProcess.start(folder, settings, processor)
-  now = Clock.monotonic()
-  Player { process, settings, asked_at: now, printed_at: now, silence: Silence.new(now) }
+  Player { process, settings, hearing: Hearing.new("", 0, Clock.monotonic()) }
 }
 
 pub fn Player.send(edit self, answer: Answer) {
-  @is_replying = true
-  @answer = answer
-  @searched = Stripped.new()
-  @searched_to = @text.size
-  @asked_at = Clock.monotonic()
-  @silence = Silence.new(@asked_at)
+  @hearing = Hearing.new(answer, @text.size, Clock.monotonic())
   @process.type_line(answer, @settings.timeout)
 }
 
@@ -57,31 +46,16 @@ spec fn has_all_that_was_read(text: [u8]) -> Bool {
 // Reads all that it has printed, or enough to know that it's too much.
 fn Player.drain(edit self) {
   claim @text.starts_with(old @text) and has_all_that_was_read(@text)
-  claim if @text.size == old @text.size {
-    @silence == old @silence and @printed_at == old @printed_at
-  }
+  claim if @text.size == old @text.size { identical(@hearing, old @hearing) }
 
   while @text.size <= @settings.max_reply_bytes {
     invariant @text.starts_with(old @text) and has_all_that_was_read(@text)
-    invariant if @text.size == old @text.size {
-      @silence == old @silence and @printed_at == old @printed_at
-    }
+    invariant if @text.size == old @text.size { identical(@hearing, old @hearing) }
 
     if not @process.read_some(edit @text) { return }
-    @printed_at = Clock.monotonic()
-    @silence = Silence.new(@printed_at)
+    if edit @hearing is some(hearing) { hearing.note_output(Clock.monotonic()) }
   }
 }
-
-// Whether it had printed nothing more by the end of a look at its threads. If it had, that look
-// says nothing about what it did afterward.
-fn Player.has_printed_no_more(edit self) -> Bool {
-  known_size = @text.size
-  @drain()
-  @text.size == known_size and known_size <= @settings.max_reply_bytes
-}
-
-fn Player.is_out_of_time(self, now: MonotonicTime) -> Bool { now - @asked_at >= @settings.timeout }
 
 spec fn has_seen_a_reader() -> Bool {
   any activity.observe returned seen {
@@ -98,120 +72,104 @@ spec fn has_seen_it_at_rest() -> Bool {
   }
 }
 
-// Whether all that it has printed has been searched, and ends with a declared prompt.
-spec fn Player.is_at_prompt(self) -> Bool {
-  @settings.prompt is some(prompt)
-    and @searched_to == @text.size
-    and ends_with_prompt(@searched, prompt)
-}
-
-// Call this once it has been seen to listen, with these threads.
-fn Player.has_stopped_at_prompt(edit self, threads: [Thread], now: MonotonicTime) -> Bool {
-  prompt = @settings.prompt else return false
-  @searched.add(@text[@searched_to..])
-  @searched_to = @text.size
-  if not ends_with_prompt(@searched, prompt) { return false }
-
-  // An answer may have the prompt in it, and its echo may come in pieces.
-  if @answer.bytes.starts_with(@searched.plain) { return false }
-
-  // One thread may be listening while another has more to print.
-  has_had_its_time = now - @printed_at >= @settings.quiet or @is_out_of_time(now)
-  (has_had_its_time or @process.is_at_rest(threads)) and @has_printed_no_more()
-}
-
-// Call this once it has been seen to listen, with these threads.
-fn Player.has_fallen_silent(edit self, threads: [Thread], now: MonotonicTime) -> Bool {
-  if activity.processor_time(threads) is some(used) {
-    @silence.count(now, activity.is_running(threads), used)
+// A player is only spared the silence if it's surely waiting, or if all that it has printed has
+// been searched and ends with a declared prompt. Nor is it spared while any part of it is at work,
+// unless that has had its time after the prompt.
+spec fn Player.bears_out(self, sign: Sign, now: MonotonicTime) -> Bool {
+  @hearing is some(hearing) and match sign {
+    :sure_wait => activity.judge returned :waiting and has_seen_it_at_rest()
+    :silence => now - hearing.silence.since >= @settings.quiet
+    :prompt => @settings.prompt is some(prompt)
+      and hearing.searched_to == @text.size
+      and ends_with_prompt(hearing.searched, prompt)
+      and (has_seen_it_at_rest()
+        or now - hearing.printed_at >= @settings.quiet
+        or now - hearing.asked_at >= @settings.timeout)
   }
-
-  // Waiting for a processor makes a silence longer, but never makes a silent player too slow.
-  now - @silence.since >= @settings.quiet
-    and (@silence.counted >= @settings.quiet or @is_out_of_time(now))
-    and @has_printed_no_more()
 }
 
-// `now` is from before this call, since this program may be held up at any point in it.
+// Looks at its threads, and brings the hearing up to date. `now` is from before this call, since
+// this program may be held up at any point in it.
 fn Player.find_cue(edit self, now: MonotonicTime) -> Cue? {
-  claim if result is not none { has_seen_a_reader() }
+  claim if result is some(cue) { has_seen_a_reader() and @bears_out(cue.sign, now) }
 
-  // It's only spared the silence if it's surely waiting, or has stopped at a declared prompt.
-  claim match result {
-    some(:sure_wait) => activity.judge returned :waiting
-    some(:silence) => now - @silence.since >= @settings.quiet
-    some(:prompt) => @is_at_prompt()
-    none => true
-  }
-
-  // Nor is it spared while any part of it is at work, unless that has had its time after the
-  // prompt.
-  claim if result is some(:sure_wait) { has_seen_it_at_rest() }
-  claim if result is some(:prompt) {
-    has_seen_it_at_rest() or now - @printed_at >= @settings.quiet or @is_out_of_time(now)
-  }
-
+  edit hearing = @hearing else return none
   threads = @process.observe() else []
-  readers = threads.filter(thread => thread.role is :reading | :listening)
-  cue: Cue? = match activity.judge(threads) {
-    :busy => {
-      @silence = Silence.new(Clock.monotonic())
-      none
-    }
+  judged = activity.judge(threads)
+  if judged is :busy {
+    hearing.note_busy(Clock.monotonic())
+    return none
+  }
 
-    // Readers that haven't woken since the last reply never got the answer, as when their terminal
-    // doesn't take Enter for the end of a line.
-    :waiting | :maybe_waiting if readers == @last_readers => none
-    :waiting => if @process.is_at_rest(threads) { :sure_wait } else { none }
-    :maybe_waiting => if @has_stopped_at_prompt(threads, now) {
-      :prompt
-    } else if @has_fallen_silent(threads, now) {
-      :silence
-    } else {
-      none
+  // Readers that haven't woken since the last reply never got the answer, as when their terminal
+  // doesn't take Enter for the end of a line.
+  readers = threads.filter(thread => thread.role is :reading | :listening)
+  if readers == @last_readers { return none }
+
+  if judged is :waiting {
+    return if @process.is_at_rest(threads) { Cue { sign: :sure_wait, readers } } else { none }
+  }
+
+  if @settings.prompt is some(prompt) {
+    hearing.search(@text)
+    if hearing.is_at_prompt(prompt) {
+      // One thread may be listening while another has more to print.
+      is_done = hearing.has_had_its_time(now, @settings) or @process.is_at_rest(threads)
+      return if is_done { Cue { sign: :prompt, readers } } else { none }
     }
   }
 
-  if cue is not none { @last_readers = readers }
+  if activity.processor_time(threads) is some(used) {
+    hearing.count_silence(now, activity.is_running(threads), used)
+  }
 
-  cue
+  if hearing.is_silent(now, @settings) { Cue { sign: :silence, readers } } else { none }
 }
 
+// Reads what it has printed, and returns how its reply has ended, if it has.
 fn Player.find_ending(edit self) -> Ending? {
   claim if succeeds and result is some(ending) {
     match ending {
       :asks => has_seen_a_reader()
       :exited(_) | :killed(_) => Exec.has_ended returned true
-      :timed_out => any Clock.monotonic returned now { now - @asked_at >= @settings.timeout }
+      :timed_out => @hearing is some(hearing)
+        and any Clock.monotonic returned now { now - hearing.asked_at >= @settings.timeout }
       :too_long => @text.size > @settings.max_reply_bytes
     }
   }
 
-  claim if succeeds and result is some(:asks) { Player.find_cue returned some(_) }
+  // It only asks on a cue. Unless that's a sure wait, nothing has been heard since it was found.
+  claim if succeeds and result is some(:asks) {
+    any Player.find_cue(cued, _) returned found {
+      found is some(cue)
+        and (cue.sign is :sure_wait or (@text == cued.text and identical(@hearing, cued.hearing)))
+    }
+  }
+
   claim before Player.find_cue(_, time) { Clock.monotonic returned time }
   claim @text.starts_with(old @text) and has_all_that_was_read(@text)
 
-  // A prompt lifts no limit, and nothing is added to a reply that it has ended.
+  // A prompt lifts no limit.
   claim if succeeds and @text.size > @settings.max_reply_bytes { result is some(:too_long) }
-  claim if Player.find_cue returned some(:prompt) { @is_at_prompt() }
 
   @drain()
-  now = Clock.monotonic()
-  ending: Ending? = if @process.collect_exit() is some(exit) {
-    exit
-  } else if not @is_replying {
-    none
-  } else if @find_cue(now) is some(cue) {
-    if cue is :prompt { return :asks }  // Whatever it prints from now on is part of its next reply.
-    :asks
-  } else if @is_out_of_time(now) {
-    :timed_out
-  } else {
-    none
+  (now, known_size) = (Clock.monotonic(), @text.size)
+  exit = @process.collect_exit()
+  found = if exit is none { @find_cue(now) } else { none }
+  @drain()  // It may have printed more while it was being looked at.
+
+  if @text.size > @settings.max_reply_bytes { return :too_long }
+  if exit is not none { return exit }
+
+  // Such output came before a sure wait, but it undoes a prompt or a silence.
+  if found is some(cue) and (cue.sign is :sure_wait or @text.size == known_size) {
+    @last_readers = cue.readers
+    return :asks
   }
 
-  @drain()  // It may have printed more before it got there.
-  if @text.size > @settings.max_reply_bytes { :too_long } else { ending }
+  if @hearing is some(hearing) and hearing.is_out_of_time(now, @settings) { return :timed_out }
+
+  none
 }
 
 pub fn Player.poll(edit self) -> News {
@@ -239,7 +197,7 @@ pub fn Player.poll(edit self) -> News {
   ending = found else return News { text, reply: none }
 
   if ending is :timed_out | :too_long { @stop() }
-  @is_replying = false
+  @hearing = none
   whole = replace(edit @text, []).replace(@process.folder.display(), folder_placeholder)
   News { text, reply: Reply { text: whole, ending } }
 }
