@@ -3,6 +3,7 @@ import ./changes { Rehearsal }
 import ./check { Finding }
 import ./difference { MarkedLines }
 import ./replay { has_heard_again, still_retells }
+import ./status
 import ./story { Turn }
 import ./tree { Mark, Tree }
 import ./trouble { Trouble }
@@ -90,7 +91,7 @@ fn objection(
   if rehearsal.turns.size < path.size { return :needs_consent }
 
   ending = rehearsal.turns[path.size - 1].reply.ending
-  if not check.would_retake(tree, rehearsal.tip, ending) { return :needs_consent }
+  if not status.would_retake(tree, rehearsal.tip, ending) { return :needs_consent }
 
   // The points were named, but this copy told another story there than the one that decided.
   if rehearsal.changes.any(change => not named.has(change.marked_lines)) { return :does_not_hold }
@@ -140,7 +141,7 @@ fn Checked.record_changes(edit self, choice: Choice, patterns: [Pattern]) -> Map
     has_only_grown(@tree, old @tree) and @has_held_since(old @findings, patterns)
   }
 
-  var rehearsals = changes.rehearse(@tree, check.diverging_tips(@tree, @findings), patterns)
+  var rehearsals = changes.rehearse(@tree, status.diverging_tips(@tree, @findings), patterns)
   named = named_changes(rehearsals, choice)
   var reasons = Map<Size, Reason>()
   while not rehearsals.is_empty() {
@@ -162,7 +163,7 @@ fn Checked.record_changes(edit self, choice: Choice, patterns: [Pattern]) -> Map
     }
 
     // A branch that has been brought back may diverge too.
-    untried = check.diverging_tips(@tree, @findings).filter(tip => not reasons.has(tip))
+    untried = status.diverging_tips(@tree, @findings).filter(tip => not reasons.has(tip))
     rehearsals = changes.rehearse(@tree, untried, patterns)
   }
 
@@ -173,7 +174,7 @@ fn Checked.record_changes(edit self, choice: Choice, patterns: [Pattern]) -> Map
 spec fn has_only_marked_retaken(tree: Tree, judged: Tree, findings: [Finding]) -> Bool {
   every at in judged.marks.size..tree.marks.size {
     mark = tree.marks[at]
-    mark.replacement is some(newer) and check.is_retaken_as(judged, findings, mark.tip, newer)
+    mark.replacement is some(newer) and status.is_retaken_as(judged, findings, mark.tip, newer)
   }
 }
 
@@ -184,7 +185,7 @@ fn replace_retaken(take tree: Tree, findings: [Finding], reasons: Map<Size, Reas
     and result.tree.marks.starts_with(judged.marks)
   claim has_only_marked_retaken(result.tree, judged, findings)
 
-  retakes = check.find_retakes(tree, findings)
+  retakes = status.find_retakes(tree, findings)
   var verdicts = Map<Size, Verdict>()
   for finding in findings {
     if retakes.get(finding.tip) is some(newer) {
@@ -206,7 +207,7 @@ pub fn accept_changes(tree: Tree, choice: Choice, patterns: [Pattern]) -> Accept
       mark = result.tree.marks[at]
       if mark.replacement is some(newer) {
         has_heard_again(result.tree, newer, patterns)
-          and check.takes_place_of(result.tree, newer, mark.tip)
+          and status.takes_place_of(result.tree, newer, mark.tip)
       }
     }
   }

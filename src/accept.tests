@@ -317,7 +317,7 @@ test "any history agrees with the model, and never passes a check with answers t
 
     found = changes.by_point(changes.rehearse_diverging(tree, []))
     expect found.map(change => change.point) == changed_points(tree)
-    if check.diverging_tips(tree, check.check_branches(tree, [])).is_empty() {
+    if status.diverging_tips(tree, check.check_branches(tree, [])).is_empty() {
       for tip in tree.tips() {
         answers = tree.answers_to(tip)
         expect story_now(answers).size > answers.size or is_excused(tree, tip)

@@ -3,6 +3,7 @@ import ./check
 import ./difference { MarkedLines, difference }
 import ./replay { Divergence }
 import ./run { Run }
+import ./status
 import ./story { Answer, Turn, is_same_turn }
 import ./tree { Tree }
 import ./variable { Pattern }
@@ -108,7 +109,7 @@ pub fn rehearse(tree: Tree, tips: [Size], patterns: [Pattern]) -> List<Rehearsal
 
 // Rehearses the branches that `check` counts as diverging, in order of number.
 pub fn rehearse_diverging(tree: Tree, patterns: [Pattern]) -> List<Rehearsal> {
-  rehearse(tree, check.diverging_tips(tree, check.check_branches(tree, patterns)), patterns)
+  rehearse(tree, status.diverging_tips(tree, check.check_branches(tree, patterns)), patterns)
 }
 
 // Returns one change for each point that has any, in order of number. If copies disagree, the first

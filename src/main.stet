@@ -16,6 +16,7 @@ import ./report
 import ./request
 import ./settings { Settings }
 import ./stage { with_stage }
+import ./status
 import ./tree { Tree }
 import ./trouble { Interrupted, Trouble, has_been_signaled }
 
@@ -66,7 +67,7 @@ fn check_lesson(lesson: Path) -> u8 {
 
   claim if succeeds {
     any check.check_branches(tree, _) returned findings {
-      result == if check.is_all_well(tree, findings) { 0 } else { 1 }
+      result == if status.is_all_well(tree, findings) { 0 } else { 1 }
     }
   }
 

@@ -5,6 +5,7 @@ import ./changes { Rehearsal }
 import ./check { Finding }
 import ./difference { MarkedLines, difference }
 import ./outline
+import ./status
 import ./story { Turn }
 import ./tree { Tree }
 import ./variable { Pattern }
@@ -36,7 +37,7 @@ fn name_branch(tree: Tree, tip: Size) -> Text {
 }
 
 pub fn of_check(tree: Tree, findings: [Finding], patterns: [Pattern]) -> CheckReport {
-  claim result.has_passed == check.is_all_well(tree, findings)
+  claim result.has_passed == status.is_all_well(tree, findings)
 
   // An edit that breaks every branch never passes.
   claim if result.has_passed and not findings.is_empty() {
@@ -47,12 +48,12 @@ pub fn of_check(tree: Tree, findings: [Finding], patterns: [Pattern]) -> CheckRe
   // has consented for that branch.
   claim if result.has_passed {
     every finding in findings {
-      check.can_give_answers(tree, findings, finding.tip)
+      status.can_give_answers(tree, findings, finding.tip)
         or tree.consents.any(consent => consent.tip == finding.tip)
     }
   }
 
-  retakes = check.find_retakes(tree, findings)
+  retakes = status.find_retakes(tree, findings)
   var text = "", shown = Set<Size>()
   for finding in findings {
     text.add("{name_branch(tree, finding.tip)} ")
