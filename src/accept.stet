@@ -26,7 +26,7 @@ type Checked { tree: Tree, findings: List<Finding> }
 // copy that the function that asks has started.
 spec fn Checked.has_held_since(self, known: [Finding], patterns: [Pattern]) -> Bool {
   every finding in @findings {
-    if finding.divergence is none {
+    if finding.holds() {
       known.has(finding) or has_heard_again(@tree, finding.tip, patterns)
     }
   }
@@ -120,7 +120,7 @@ fn Checked.record_if_it_holds(edit self, rehearsal: Rehearsal, patterns: [Patter
   var tree = copy @tree
   end = record_story(edit tree, rehearsal.turns, patterns)
   findings = check.check_new_branches(tree, @findings, patterns)
-  if findings.any(each => each.divergence is none and tree.path_to(each.tip).has(end)) {
+  if findings.any(each => each.holds() and tree.path_to(each.tip).has(end)) {
     self = Checked { tree, findings }
   }
 }
@@ -185,14 +185,16 @@ fn replace_retaken(take tree: Tree, findings: [Finding], reasons: Map<Size, Reas
     and result.tree.marks.starts_with(judged.marks)
   claim has_only_marked_retaken(result.tree, judged, findings)
 
-  retakes = status.find_retakes(tree, findings)
   var verdicts = Map<Size, Verdict>()
-  for finding in findings {
-    if retakes.get(finding.tip) is some(newer) {
-      tree.add_mark(Mark { tip: finding.tip, replacement: newer })
-      verdicts[finding.tip] = :replaced(newer)
-    } else if finding.divergence is not none {
-      verdicts[finding.tip] = :kept(reasons[finding.tip])
+  for assessment in status.assess(tree, findings) {
+    tip = assessment.tip
+    match assessment.status {
+      :holds => {}
+      :retaken(_, newer) => {
+        tree.add_mark(Mark { tip, replacement: newer })
+        verdicts[tip] = :replaced(newer)
+      }
+      :diverging(_) => verdicts[tip] = :kept(reasons[tip])
     }
   }
 

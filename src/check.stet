@@ -5,15 +5,19 @@ import ./run { Run }
 import ./tree { Tree }
 import ./variable { Pattern }
 
-// A branch is named by its last point. It holds if it has no divergence.
+// A branch is named by its last point.
 pub data Finding { tip: Size, divergence: Divergence? }
+
+pub fn Finding.holds(self) -> Bool { @divergence is none }
 
 // Whether a copy that the function that asks has started bears this finding out.
 spec fn is_founded(finding: Finding, tree: Tree, patterns: [Pattern]) -> Bool {
-  match finding.divergence {
-    none => has_heard_again(tree, finding.tip, patterns)
-    some(found) =>
-      tree.lineage(finding.tip).has(found.point) and has_seen_divergence(tree, found, patterns)
+  if finding.holds() {
+    has_heard_again(tree, finding.tip, patterns)
+  } else {
+    finding.divergence is some(found)
+      and tree.lineage(finding.tip).has(found.point)
+      and has_seen_divergence(tree, found, patterns)
   }
 }
 

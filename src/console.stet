@@ -8,6 +8,7 @@ import ./report
 import ./request { Request }
 import ./screen { Screen }
 import ./session { Session }
+import ./status
 import ./story { Answer }
 import ./tree { Tree }
 import ./trouble { Interrupted, Trouble, has_been_signaled }
@@ -120,7 +121,8 @@ fn retake(edit session: Session, edit screen: Screen, point: Size, is_meant: Boo
 
 fn show_check(edit session: Session, edit screen: Screen) {
   findings = session.check_branches()
-  screen.show(report.of_check(session.tree, findings, session.edition.patterns).text)
+  assessments = status.assess(session.tree, findings)
+  screen.show(report.of_check(session.tree, assessments, session.edition.patterns))
 }
 
 fn show_diff(edit session: Session, edit screen: Screen) {

@@ -73,9 +73,7 @@ fn check_lesson(lesson: Path) -> u8 {
 
   // It only passes if some branch was played, and held.
   claim if succeeds and result == 0 {
-    any check.check_branches(_, _) returned findings {
-      findings.any(finding => finding.divergence is none)
-    }
+    any check.check_branches(_, _) returned findings { findings.any(finding => finding.holds()) }
   }
 
   settings = Settings.read(lesson)
@@ -84,9 +82,9 @@ fn check_lesson(lesson: Path) -> u8 {
     check.check_branches(tree, settings.patterns)
   })
 
-  outcome = report.of_check(tree, findings, settings.patterns)
-  io.write_stdout(outcome.text)
-  if outcome.has_passed { 0 } else { divergence_code }
+  assessments = status.assess(tree, findings)
+  io.write_stdout(report.of_check(tree, assessments, settings.patterns))
+  if status.has_passed(assessments) { 0 } else { divergence_code }
 }
 
 fn diff_lesson(lesson: Path) -> u8 {

@@ -2,10 +2,9 @@
 import json
 import ./accept { Reason, Verdict }
 import ./changes { Rehearsal }
-import ./check { Finding }
 import ./difference { MarkedLines, difference }
 import ./outline
-import ./status
+import ./status { Assessment }
 import ./story { Turn }
 import ./tree { Tree }
 import ./variable { Pattern }
@@ -27,43 +26,23 @@ pub fn spoken_text(turn: Turn) -> [u8] {
   rest[rest.skip(0, "\r")..].strip_prefix("\n") else turn.reply.text
 }
 
-// `has_passed` is false if a branch diverges and hasn't been retaken.
-pub data CheckReport { text: Text, has_passed: Bool }
-
 fn name_branch(tree: Tree, tip: Size) -> Text {
   answers = tree.answers_to(tip).map(answer => json.quote(answer)).join(" ")
   if answers.is_empty() { return "branch {tip} (no answers)" }
   "branch {tip} ({outline.one_line(answers, answers_columns)})"
 }
 
-pub fn of_check(tree: Tree, findings: [Finding], patterns: [Pattern]) -> CheckReport {
-  claim result.has_passed == status.is_all_well(tree, findings)
-
-  // An edit that breaks every branch never passes.
-  claim if result.has_passed and not findings.is_empty() {
-    findings.any(finding => finding.divergence is none)
-  }
-
-  // Nor does one that leaves a branch with answers that can't all be given, unless the designer
-  // has consented for that branch.
-  claim if result.has_passed {
-    every finding in findings {
-      status.can_give_answers(tree, findings, finding.tip)
-        or tree.consents.any(consent => consent.tip == finding.tip)
-    }
-  }
-
-  retakes = status.find_retakes(tree, findings)
+pub fn of_check(tree: Tree, assessments: [Assessment], patterns: [Pattern]) -> Text {
   var text = "", shown = Set<Size>()
-  for finding in findings {
-    text.add("{name_branch(tree, finding.tip)} ")
-    match (finding.divergence, retakes.get(finding.tip)) {
-      (none, _) => text.add("holds\n")
-      (some(found), some(retake)) =>
-        text.add("diverges at point {found.point}, and was retaken as branch {retake}\n")
-      (some(found), none) if shown.has(found.point) =>
+  for assessment in assessments {
+    text.add("{name_branch(tree, assessment.tip)} ")
+    match assessment.status {
+      :holds => text.add("holds\n")
+      :retaken(found, newer) =>
+        text.add("diverges at point {found.point}, and was retaken as branch {newer}\n")
+      :diverging(found) if shown.has(found.point) =>
         text.add("diverges at point {found.point}, as above\n")
-      (some(found), none) => {
+      :diverging(found) => {
         text.add("diverges at {name_point(tree, found.point)}\n")
         text.add(difference(tree, found, patterns).shown)
         shown.add(found.point)
@@ -71,11 +50,10 @@ pub fn of_check(tree: Tree, findings: [Finding], patterns: [Pattern]) -> CheckRe
     }
   }
 
-  holding = findings.count(finding => finding.divergence is none)
-  diverging = findings.size - holding - retakes.size
-  text.add("{holding} holding, {diverging} diverging, {retakes.size} retaken\n")
-  has_passed = findings.all(finding => finding.divergence is none or retakes.has(finding.tip))
-  CheckReport { text, has_passed }
+  holding = assessments.count(each => each.status is :holds)
+  diverging = assessments.count(each => each.status is :diverging(_))
+  retaken = assessments.count(each => each.status is :retaken(_, _))
+  "{text}{holding} holding, {diverging} diverging, {retaken} retaken\n"
 }
 
 pub fn of_diff(tree: Tree, rehearsals: [Rehearsal]) -> Text {

@@ -1,3 +1,4 @@
+import ./check { Finding }
 import ./replay { Divergence }
 import ./samples { cafe, turn }
 
@@ -21,6 +22,7 @@ test "a check shows each difference once, and passes only if nothing diverges" {
     1 holding, 2 diverging, 0 retaken
 
     """
-  expect of_check(cafe(), findings, []) == CheckReport { text, has_passed: false }
-  expect of_check(cafe(), [holding], []).has_passed
+  assessments = status.assess(cafe(), findings)
+  expect of_check(cafe(), assessments, []) == text and not status.has_passed(assessments)
+  expect status.has_passed(status.assess(cafe(), [holding]))
 }

@@ -216,7 +216,7 @@ fn Session.take_risky_step(edit self, step: Step) {
     :retake(choice) => @retake(@pick(choice), _ => {})
     :check => {
       findings = @check_branches()
-      expect findings.all(finding => finding.divergence is none)
+      expect findings.all(finding => finding.holds())
     }
     :think(rounds) => for _ in 0..rounds { _ = @tend_spares() }
     :edit_reply(_, _) | :nag => {}

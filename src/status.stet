@@ -1,7 +1,13 @@
 // Whether each branch that has been checked holds, was retaken or is diverging.
 import ./check { Finding }
+import ./replay { Divergence }
 import ./story { Answer, Ending }
 import ./tree { Tree }
+
+// A branch that doesn't hold is retaken if one that holds has taken its place.
+pub type Status = holds | retaken(read Divergence, newer: Size) | diverging(read Divergence)
+
+pub data Assessment { tip: Size, status: Status }
 
 type Branch { tip: Size, answers: List<Answer>, ending: Ending }
 
@@ -36,8 +42,8 @@ pub spec fn is_retaken_as(tree: Tree, findings: [Finding], older: Size, newer: S
 // Whether every branch holds or was retaken.
 pub spec fn is_all_well(tree: Tree, findings: [Finding]) -> Bool {
   every finding in findings {
-    finding.divergence is none or any other in findings {
-      other.divergence is none and takes_place_of(tree, other.tip, finding.tip)
+    finding.holds() or any other in findings {
+      other.holds() and takes_place_of(tree, other.tip, finding.tip)
     }
   }
 }
@@ -45,7 +51,7 @@ pub spec fn is_all_well(tree: Tree, findings: [Finding]) -> Bool {
 // Whether the lesson took all of this branch's answers, on the way to one that holds.
 pub spec fn can_give_answers(tree: Tree, findings: [Finding], tip: Size) -> Bool {
   any held in findings {
-    held.divergence is none and tree.answers_along(tip).is_prefix_of(tree.answers_along(held.tip))
+    held.holds() and tree.answers_along(tip).is_prefix_of(tree.answers_along(held.tip))
   }
 }
 
@@ -81,6 +87,10 @@ fn Branch.was_meant_for(self, other: Branch, tree: Tree) -> Bool {
   false
 }
 
+fn Branch.can_replace(self, other: Branch, tree: Tree) -> Bool {
+  @retakes(other) or @was_meant_for(other, tree)
+}
+
 // Whether a branch with the same answers as this one, and this ending, retakes it if it holds.
 pub fn would_retake(tree: Tree, tip: Size, ending: Ending) -> Bool {
   claim result
@@ -89,42 +99,68 @@ pub fn would_retake(tree: Tree, tip: Size, ending: Ending) -> Bool {
       or has_consented(tree, tip, tree.answers_along(tip), ending))
 
   broken = Branch.of(tree, tip)
-  retake = Branch { ..broken, ending }
-  retake.retakes(broken) or retake.was_meant_for(broken, tree)
+  Branch { ..broken, ending }.can_replace(broken, tree)
 }
 
-// Maps each branch that diverges to a branch that holds and has taken its place, if there is one.
-pub fn find_retakes(tree: Tree, findings: [Finding]) -> Map<Size, Size> {
-  claim every older, newer in result { is_retaken_as(tree, findings, older, newer) }
-  claim every finding in findings {
-    if finding.divergence is not none and not result.has(finding.tip) {
-      every other in findings {
-        not (other.divergence is none and takes_place_of(tree, other.tip, finding.tip))
-      }
+spec fn is_fair(assessment: Assessment, finding: Finding, tree: Tree, findings: [Finding]) -> Bool {
+  assessment.tip == finding.tip and match assessment.status {
+    :holds => finding.holds()
+    :retaken(found, newer) =>
+      finding.divergence == found and is_retaken_as(tree, findings, finding.tip, newer)
+    :diverging(found) => finding.divergence == found and every other in findings {
+      not (other.holds() and takes_place_of(tree, other.tip, finding.tip))
+    }
+  }
+}
+
+// If several branches could take one's place, the first of them does.
+pub fn assess(tree: Tree, findings: [Finding]) -> List<Assessment> {
+  from findings
+  claim result.size == findings.size
+    and every at, finding in findings { is_fair(result[at], finding, tree, findings) }
+  claim has_passed(result) == is_all_well(tree, findings)
+
+  // An edit that breaks every branch never passes.
+  claim if has_passed(result) and not findings.is_empty() {
+    findings.any(finding => finding.holds())
+  }
+
+  // Nor does one that leaves a branch with answers that can't all be given, unless the designer
+  // has consented for that branch.
+  claim if has_passed(result) {
+    every finding in findings {
+      can_give_answers(tree, findings, finding.tip)
+        or tree.consents.any(consent => consent.tip == finding.tip)
     }
   }
 
-  holding =
-    findings.filter(finding => finding.divergence is none).map(held => Branch.of(tree, held.tip))
-  var retakes = Map<Size, Size>()
+  holding = findings.filter(finding => finding.holds()).map(held => Branch.of(tree, held.tip))
+  var assessments = List<Assessment>()
   for finding in findings {
-    if finding.divergence is none { continue }
-
-    broken = Branch.of(tree, finding.tip)
-    found =
-      holding.first_where(branch => branch.retakes(broken) or branch.was_meant_for(broken, tree))
-    if found is some(retake) { retakes[finding.tip] = retake.tip }
+    assessments.push(Assessment { tip: finding.tip, status: status_of(finding, holding, tree) })
   }
 
-  retakes
+  assessments
 }
 
-// Returns the branches that diverge and haven't been retaken.
+fn status_of(finding: Finding, holding: [Branch], tree: Tree) -> Status {
+  from finding
+
+  found = finding.divergence else return :holds
+  broken = Branch.of(tree, finding.tip)
+  match holding.first_where(branch => branch.can_replace(broken, tree)) {
+    some(retake) => :retaken(found, retake.tip)
+    none => :diverging(found)
+  }
+}
+
+// Whether `check` passes.
+pub fn has_passed(assessments: [Assessment]) -> Bool {
+  assessments.all(each => each.status is not :diverging(_))
+}
+
 pub fn diverging_tips(tree: Tree, findings: [Finding]) -> List<Size> {
   claim result.is_empty() == is_all_well(tree, findings)
 
-  retakes = find_retakes(tree, findings)
-  findings
-    .filter(finding => finding.divergence is not none and not retakes.has(finding.tip))
-    .map(finding => finding.tip)
+  assess(tree, findings).filter(each => each.status is :diverging(_)).map(each => each.tip)
 }

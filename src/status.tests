@@ -7,11 +7,21 @@ import ./tree { Consent, Mark, Point }
 
 with Players = FakePlayers {}
 
+// Maps each branch that was retaken to the one that took its place.
+fn retakes_in(tree: Tree, findings: [Finding]) -> Map<Size, Size> {
+  var retakes = Map<Size, Size>()
+  for assessment in assess(tree, findings) {
+    if assessment.status is :retaken(_, newer) { retakes[assessment.tip] = newer }
+  }
+
+  retakes
+}
+
 test "a branch is retaken once its answers have been played again" {
   var tree = record(["a b", "a c"])
   Players.script["a"] = "new"
   tree = record(["a b d", "a"], tree)
-  expect find_retakes(tree, check_branches(tree, [])) == Map.of_pairs([(2, 6)])
+  expect retakes_in(tree, check_branches(tree, [])) == Map.of_pairs([(2, 6)])
 }
 
 test "a replaced branch isn't played, and retakes nothing" {
@@ -41,7 +51,7 @@ fn retakes_by(tree: Tree, holding: Size) -> Map<Size, Size> {
   found = Divergence { point: 0, heard: turn(none, "Hello?") }
   findings =
     tree.tips().map(tip => Finding { tip, divergence: if tip == holding { none } else { found } })
-  find_retakes(tree, findings)
+  retakes_in(tree, findings)
 }
 
 test "a consent is for one branch, and for exactly the answers and the ending of its retake" {
