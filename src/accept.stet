@@ -1,7 +1,7 @@
 // Records the changes that the designer names on every branch, and replaces the old branches.
 import ./changes { Rehearsal }
 import ./check { Finding }
-import ./difference { MarkedLines }
+import ./difference { ChangeKey }
 import ./replay { has_heard_again, still_retells }
 import ./status
 import ./story { Turn }
@@ -40,11 +40,11 @@ spec fn has_only_grown(tree: Tree, earlier: Tree) -> Bool {
     and every at in earlier.marks.size..tree.marks.size { tree.marks[at].replacement is none }
 }
 
-// Whether a copy had a change with these lines, at a point that the designer chose.
-spec fn is_named(lines: MarkedLines, choice: Choice, rehearsals: [Rehearsal]) -> Bool {
+// Whether a copy had a change with this key, at a point that the designer chose.
+spec fn is_named(key: ChangeKey, choice: Choice, rehearsals: [Rehearsal]) -> Bool {
   any rehearsal in rehearsals {
     any change in rehearsal.changes {
-      change.marked_lines == lines and match choice {
+      change.difference.key == key and match choice {
         :all => true
         :points(points) => points.has(change.point)
       }
@@ -52,21 +52,22 @@ spec fn is_named(lines: MarkedLines, choice: Choice, rehearsals: [Rehearsal]) ->
   }
 }
 
-// Returns the marked lines of each change that's named.
-fn named_changes(rehearsals: [Rehearsal], choice: Choice) -> Set<MarkedLines> {
+// Returns the key of each change that's named.
+fn named_changes(rehearsals: [Rehearsal], choice: Choice) -> Set<ChangeKey> {
   claim if succeeds {
-    every lines in result { is_named(lines, choice, rehearsals) }
+    every key in result { is_named(key, choice, rehearsals) }
   }
 
-  :points(points) = choice
-    else return Set.of(rehearsals.flat_map(each => each.changes.map(change => change.marked_lines)))
+  :points(points) = choice else return Set.of(
+    rehearsals.flat_map(each => each.changes.map(change => change.difference.key))
+  )
 
   changed = changes.by_point(rehearsals)
-  var named = Set<MarkedLines>()
+  var named = Set<ChangeKey>()
   for point in points {
     found = changed.first_where(change => change.point == point)
       else fail Trouble { message: "point {point} hasn't changed" }
-    named.add(found.marked_lines)
+    named.add(found.difference.key)
   }
 
   named
@@ -76,11 +77,11 @@ fn named_changes(rehearsals: [Rehearsal], choice: Choice) -> Set<MarkedLines> {
 fn objection(
   tree: Tree,
   rehearsal: Rehearsal,
-  named: Set<MarkedLines>,
+  named: Set<ChangeKey>,
   unnamed_points: Set<Size>,
 ) -> Reason? {
   claim if result is none {
-    every change in rehearsal.changes { named.has(change.marked_lines) }
+    every change in rehearsal.changes { named.has(change.difference.key) }
   }
 
   path = tree.path_to(rehearsal.tip)
@@ -94,7 +95,7 @@ fn objection(
   if not status.would_retake(tree, rehearsal.tip, ending) { return :needs_consent }
 
   // The points were named, but this copy told another story there than the one that decided.
-  if rehearsal.changes.any(change => not named.has(change.marked_lines)) { return :does_not_hold }
+  if rehearsal.changes.any(change => not named.has(change.difference.key)) { return :does_not_hold }
 
   none
 }
@@ -133,7 +134,7 @@ fn Checked.record_changes(edit self, choice: Choice, patterns: [Pattern]) -> Map
       and last changes.rehearse returned heard
       and any rehearsal in heard {
         rehearsal.turns.has(turn)
-          and every change in rehearsal.changes { named.has(change.marked_lines) }
+          and every change in rehearsal.changes { named.has(change.difference.key) }
       }
   }
 
@@ -149,7 +150,7 @@ fn Checked.record_changes(edit self, choice: Choice, patterns: [Pattern]) -> Map
     invariant @has_held_since(old @findings, patterns)
     invariant last changes.rehearse returned rehearsals
 
-    unnamed = changes.by_point(rehearsals).filter(change => not named.has(change.marked_lines))
+    unnamed = changes.by_point(rehearsals).filter(change => not named.has(change.difference.key))
     unnamed_points = Set.of(unnamed.map(change => change.point))
     for rehearsal in rehearsals {
       invariant has_only_grown(@tree, old @tree)

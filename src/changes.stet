@@ -1,6 +1,6 @@
 // Finds every point that an edit has changed, and not just the first on each branch.
 import ./check
-import ./difference { MarkedLines, difference }
+import ./difference { Difference, difference }
 import ./replay { Divergence }
 import ./run { Run }
 import ./status
@@ -8,8 +8,7 @@ import ./story { Answer, Turn, is_same_turn }
 import ./tree { Tree }
 import ./variable { Pattern }
 
-// Two points have the same change if the `marked_lines` of their differences are the same.
-pub data Change { point: Size, difference: Text, marked_lines: MarkedLines }
+pub data Change { point: Size, difference: Difference }
 
 // What a fresh copy said when it was given the answers of the branch that ends at `tip`. It has
 // fewer turns than the branch if the player ended sooner.
@@ -83,8 +82,8 @@ fn changes_in(tree: Tree, tip: Size, turns: [Turn], patterns: [Pattern]) -> List
     point = path[at]
     if is_same_turn(tree.points[point].turn, heard, patterns) { continue }
 
-    found = difference(tree, Divergence { point, heard }, patterns)
-    changes.push(Change { point, marked_lines: found.marked_lines, difference: found.shown })
+    found = Divergence { point, heard }
+    changes.push(Change { point, difference: difference(tree, found, patterns) })
   }
 
   changes

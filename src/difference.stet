@@ -7,10 +7,12 @@ import ./variable { Pattern }
 
 const context_lines = 1
 
-// Stands for a difference's - and + lines, and tells apart even those that are shown alike.
-pub type MarkedLines = List<u8>
+// Two differences are the same change just if their keys are equal. A key stands for the - and +
+// lines as they're compared, so it leaves out their context and tells apart those that are only
+// shown alike. It isn't for reading.
+pub type ChangeKey = List<u8>
 
-pub data Difference { shown: Text, marked_lines: MarkedLines }
+pub data Difference { shown: Text, key: ChangeKey }
 
 // Spells out the bytes that can't be shown, since a change of color is a divergence too.
 fn visible(line: [u8]) -> Text {
@@ -36,14 +38,16 @@ fn describe_last_line(text: [u8]) -> Str {
 fn Difference.add_row(edit self, row: diff.Row, line: [u8]) {
   @shown.add("  {row.kind.mark()} {visible(line)}\n")
   if row.kind is not :same {
-    @marked_lines.extend(concat([row.kind.mark(), row.text.strip_suffix("\n") else row.text, "\n"]))
+    @key.extend(concat([row.kind.mark(), row.text.strip_suffix("\n") else row.text, "\n"]))
   }
 }
 
-// Adds what was recorded and heard of something that isn't a line.
+// Adds what was recorded and heard of something that isn't a line. It's shown like two rows, but in
+// the key it starts with `[` where a row starts with - or +, so that no printed line can pass for
+// it.
 fn Difference.add_note(edit self, recorded: Str, heard: Str) {
   @shown.add("  - [{recorded}]\n  + [{heard}]\n")
-  @marked_lines.extend("[{recorded}][{heard}]\n")
+  @key.extend("[{recorded}][{heard}]\n")
 }
 
 // Finds the lines that were recorded (-) and heard (+). Variable text is shown as its pattern.
@@ -52,7 +56,7 @@ pub fn difference(tree: Tree, found: Divergence, patterns: [Pattern]) -> Differe
   (old_lines, new_lines) = (recorded.text.split('\n').list(), heard.text.split('\n').list())
   before = variable.comparable(recorded.text, patterns)
   after = variable.comparable(heard.text, patterns)
-  var lines = Difference { shown: "", marked_lines: [] }
+  var lines = Difference { shown: "", key: [] }
   for row in diff.lines(before, after, context_lines) {
     if row.kind is :collapsed { continue }
 

@@ -2,7 +2,7 @@
 import json
 import ./accept { Reason, Verdict }
 import ./changes { Rehearsal }
-import ./difference { MarkedLines, difference }
+import ./difference { ChangeKey, difference }
 import ./outline
 import ./status { Assessment }
 import ./story { Turn }
@@ -58,14 +58,14 @@ pub fn of_check(tree: Tree, assessments: [Assessment], patterns: [Pattern]) -> T
 
 pub fn of_diff(tree: Tree, rehearsals: [Rehearsal]) -> Text {
   changed = changes.by_point(rehearsals)
-  var text = "", first_with = Map<MarkedLines, Size>()
+  var text = "", first_with = Map<ChangeKey, Size>()
   for change in changed {
     text.add(name_point(tree, change.point))
-    if first_with.get(change.marked_lines) is some(first) {
+    if first_with.get(change.difference.key) is some(first) {
       text.add(": as point {first}\n")
     } else {
-      text.add("\n{change.difference}")
-      first_with[change.marked_lines] = change.point
+      text.add("\n{change.difference.shown}")
+      first_with[change.difference.key] = change.point
     }
   }
 

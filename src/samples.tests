@@ -2,8 +2,8 @@
 import ./story { Answer, Ending, Reply, Turn }
 import ./tree { Point, Tree }
 
-pub fn turn(answer: Answer?, text: Str, ending: Ending = :asks) -> Turn {
-  Turn { answer, reply: Reply { text: copy text.bytes, ending } }
+pub fn turn(answer: Answer?, text: [u8], ending: Ending = :asks) -> Turn {
+  Turn { answer, reply: Reply { text: copy text, ending } }
 }
 
 // Point 0 leads to 1 (tea) and 4 (coffee), and point 1 to 2 (milk) and 3 (lemon).
