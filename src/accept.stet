@@ -111,8 +111,9 @@ fn record_story(edit tree: Tree, turns: [Turn], patterns: [Pattern]) -> Size {
   end
 }
 
-// Records the very turns whose changes were looked at, unless no branch through them holds.
-fn Checked.record_if_it_holds(edit self, rehearsal: Rehearsal, patterns: [Pattern]) {
+// Records the very turns whose changes were looked at, unless no branch through them holds. Returns
+// whether it did.
+fn Checked.record_if_it_holds(edit self, rehearsal: Rehearsal, patterns: [Pattern]) -> Bool {
   claim before Tree.record(_, _, turn, _) { rehearsal.turns.has(turn) }
   claim if succeeds {
     has_only_grown(@tree, old @tree) and @has_held_since(old @findings, patterns)
@@ -121,12 +122,12 @@ fn Checked.record_if_it_holds(edit self, rehearsal: Rehearsal, patterns: [Patter
   var tree = copy @tree
   end = record_story(edit tree, rehearsal.turns, patterns)
   findings = check.check_new_branches(tree, @findings, patterns)
-  if findings.any(each => each.holds() and tree.path_to(each.tip).has(end)) {
-    self = Checked { tree, findings }
-  }
+  holds = findings.any(each => each.holds() and tree.path_to(each.tip).has(end))
+  if holds { self = Checked { tree, findings } }
+  holds
 }
 
-// Returns the reason for which each diverging branch is kept, if it isn't retaken in the end.
+// Returns the reason for each diverging branch that it doesn't record.
 fn Checked.record_changes(edit self, choice: Choice, patterns: [Pattern]) -> Map<Size, Reason> {
   // A turn is only recorded if the copy that gave it had no change but those that were named.
   claim before Tree.record(_, _, turn, _) {
@@ -144,7 +145,7 @@ fn Checked.record_changes(edit self, choice: Choice, patterns: [Pattern]) -> Map
 
   var rehearsals = changes.rehearse(@tree, status.diverging_tips(@tree, @findings), patterns)
   named = named_changes(rehearsals, choice)
-  var reasons = Map<Size, Reason>()
+  var tried = Set<Size>(), reasons = Map<Size, Reason>()
   while not rehearsals.is_empty() {
     invariant has_only_grown(@tree, old @tree)
     invariant @has_held_since(old @findings, patterns)
@@ -157,14 +158,18 @@ fn Checked.record_changes(edit self, choice: Choice, patterns: [Pattern]) -> Map
       invariant @has_held_since(old @findings, patterns)
 
       spec earlier = @tree
-      reason = objection(@tree, rehearsal, named, unnamed_points)
-      if reason is none { @record_if_it_holds(rehearsal, patterns) }
+      tried.add(rehearsal.tip)
+      if objection(@tree, rehearsal, named, unnamed_points) is some(reason) {
+        reasons[rehearsal.tip] = reason
+      } else if not @record_if_it_holds(rehearsal, patterns) {
+        reasons[rehearsal.tip] = :does_not_hold
+      }
+
       proof still_retells(@tree, earlier, patterns)
-      reasons[rehearsal.tip] = reason else :does_not_hold
     }
 
     // A branch that has been brought back may diverge too.
-    untried = status.diverging_tips(@tree, @findings).filter(tip => not reasons.has(tip))
+    untried = status.diverging_tips(@tree, @findings).filter(tip => not tried.has(tip))
     rehearsals = changes.rehearse(@tree, untried, patterns)
   }
 
@@ -195,7 +200,11 @@ fn replace_retaken(take tree: Tree, findings: [Finding], reasons: Map<Size, Reas
         tree.add_mark(Mark { tip, replacement: newer })
         verdicts[tip] = :replaced(newer)
       }
-      :diverging(_) => verdicts[tip] = :kept(reasons[tip])
+      :diverging(_) => {
+        // What's recorded for a branch retakes it, and playing on from that doesn't undo it.
+        reason = reasons.get(tip) else panic("a branch that was recorded stays retaken")
+        verdicts[tip] = :kept(reason)
+      }
     }
   }
 
