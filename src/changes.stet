@@ -2,7 +2,7 @@
 import ./check
 import ./difference { Difference, difference }
 import ./replay { Divergence }
-import ./run { Run }
+import ./run { Run, stop_on_failure }
 import ./status
 import ./story { Answer, Turn, is_same_turn }
 import ./tree { Tree }
@@ -42,11 +42,7 @@ fn hear_afresh(answers: [Answer]) -> List<Turn> {
   claim if succeeds { follows_answers(result, answers) }
 
   var run = Run.start()
-  give_answers(edit run, answers) catch e {
-    run.stop()
-    fail e
-  }
-
+  stop_on_failure(edit run, (edit lent) => give_answers(edit lent, answers))
   run.stop()
   run.turns
 }

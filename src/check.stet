@@ -1,7 +1,7 @@
 // Finds which branches still hold, by replaying each one that isn't replaced in a fresh copy.
 import ./players { has_met_trouble }
 import ./replay { Divergence, has_heard_again, has_seen_divergence, replay }
-import ./run { Run }
+import ./run { Run, stop_on_failure }
 import ./tree { Tree }
 import ./variable { Pattern }
 
@@ -29,11 +29,7 @@ fn replay_afresh(tree: Tree, tip: Size, patterns: [Pattern]) -> Divergence? {
   }
 
   var run = Run.start()
-  divergence = replay(edit run, tree, tip, patterns) catch e {
-    run.stop()
-    fail e
-  }
-
+  divergence = stop_on_failure(edit run, (edit lent) => replay(edit lent, tree, tip, patterns))
   run.stop()
   divergence
 }

@@ -123,3 +123,11 @@ pub fn Run.finish_reply(edit self, show: fn([u8])) {
 }
 
 pub fn Run.stop(self) { _ = Players.stop(@id) }
+
+// Lends the copy to `work`, and stops it if that fails.
+pub fn stop_on_failure<T: Owned, E>(edit run: Run, work: fn(edit Run) -> T fails E) -> T {
+  work(edit run) catch e {
+    run.stop()
+    fail e
+  }
+}

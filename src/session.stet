@@ -4,7 +4,7 @@ import ./changes { Rehearsal }
 import ./check { Finding }
 import ./players { Edition, Players, has_met_trouble, has_replied }
 import ./replay { Divergence, has_seen_divergence, replay, retells }
-import ./run { Run }
+import ./run { Run, stop_on_failure }
 import ./spares { Spares }
 import ./story { Answer, Turn, is_same_turn }
 import ./tree { Consent, Tree }
@@ -34,11 +34,7 @@ fn current_edition() -> Edition {
 // Returns a fresh copy that has given its opening.
 fn hear_opening(show: fn([u8])) -> Run {
   var run = Run.start()
-  run.finish_reply(show) catch e {
-    run.stop()
-    fail e
-  }
-
+  stop_on_failure(edit run, (edit lent) => lent.finish_reply(show))
   run
 }
 
@@ -130,11 +126,8 @@ fn Session.hand_over(edit self, take run: Run, point: Size) -> Divergence? {
     @live.id == old run.id and @live.has_ever_moved_on == old run.has_ever_moved_on
   }
 
-  divergence = replay(edit run, @tree, point, @edition.patterns) catch e {
-    run.stop()
-    fail e
-  }
-
+  divergence =
+    stop_on_failure(edit run, (edit lent) => replay(edit lent, @tree, point, @edition.patterns))
   if divergence is none {
     swap(edit @live, edit run)
     @point = point
