@@ -101,25 +101,29 @@ fn Stage.reload_lesson(edit self) -> Edition {
   }
 }
 
+// Returns none if the work is canceled. A file's error becomes a Trouble, after `preface`.
+fn attempt<T: Owned>(preface: Str, work: fn() -> T fails Trouble | Interrupted | io.Error) -> T? {
+  work() catch e {
+    match e {
+      Trouble(trouble) => fail trouble
+      Interrupted(_) | io.Error(io.Error { reason: :canceled, .. }) => return none
+      io.Error(error) => fail Trouble { message: "{preface}{error}" }
+    }
+  }
+}
+
 pub Stage is Players {
   fn reload(edit self) -> Players.reload {
-    :current(@reload_lesson()) catch e {
-      match e {
-        Trouble(trouble) => :failed(trouble)
-        io.Error(io.Error { reason: :canceled, .. }) => :canceled
-        io.Error(error) => :failed(Trouble { message: "can't read the lesson: {error}" })
-      }
+    edition = attempt("can't read the lesson: ", () => @reload_lesson()) catch e {
+      return :failed(e)
     }
+
+    :current(edition else return :canceled)
   }
 
   fn start(edit self) -> Players.start {
-    :started(@start_copy()) catch e {
-      match e {
-        Trouble(trouble) => :failed(trouble)
-        Interrupted(_) | io.Error(io.Error { reason: :canceled, .. }) => :canceled
-        io.Error(error) => :failed(Trouble { message: "can't copy the lesson: {error}" })
-      }
-    }
+    id = attempt("can't copy the lesson: ", () => @start_copy()) catch e { return :failed(e) }
+    :started(id else return :canceled)
   }
 
   fn send(edit self, id: CopyId, answer: Answer) -> Players.send {
@@ -128,13 +132,8 @@ pub Stage is Players {
   }
 
   fn poll(edit self, id: CopyId) -> Players.poll {
-    :heard(@player(id).poll()) catch e {
-      match e {
-        Trouble(trouble) => :failed(trouble)
-        Interrupted(_) | io.Error(io.Error { reason: :canceled, .. }) => :canceled
-        io.Error(error) => :failed(Trouble { message: "{error}" })
-      }
-    }
+    news = attempt("", () => @player(id).poll()) catch e { return :failed(e) }
+    :heard(news else return :canceled)
   }
 
   fn stop(edit self, id: CopyId) -> Players.stop {

@@ -81,6 +81,17 @@ def test_a_mistake_in_the_settings_does_not_end_a_session():
     sitting.quit()
 
 
+def test_a_session_says_whether_it_could_not_read_the_lesson_or_copy_it():
+    folder = lesson(CAFE, spares=0)
+    sitting = Sitting(folder)
+    sitting.read_until("coffee? ")
+    for name, complaint in [("takeback.json", "can't read the lesson: "), ("player", "can't copy the lesson: ")]:
+        os.chmod(f"{folder}/{name}", 0)
+        has(sitting.type(":go 0", until="coffee? "), f'[takeback] {complaint}"{folder}/{name}": ')
+        os.chmod(f"{folder}/{name}", 0o600)
+    sitting.quit()
+
+
 def test_checks_can_run_beside_each_other_and_a_session():
     folder = lesson(CAFE)
     sitting = Sitting(folder)
