@@ -9,9 +9,9 @@ import ./trouble { Trouble }
 pub const folder_name = ".takeback"
 
 // `point` repeats the point's position, so that a lost line or a bad merge is noticed.
-data Line { point: Size, parent: Size?, answer: Answer?, ending: Ending, reply: List<u8> }
+data PointLine { point: Size, parent: Size?, answer: Answer?, ending: Ending, reply: List<u8> }
 
-Line is Json { is_saved = true }
+PointLine is Json { is_saved = true }
 
 // This comes after the lines of both of its points.
 data ConsentLine { branch: Size, retaken_anyway_as: Size }
@@ -26,19 +26,29 @@ MarkLine is Json {
   writes_null = true
 }
 
-// The right to add to a lesson's journal, which one session has at a time.
-pub unique type Journal {
-  log: io.Appender,
-  saved_points: Size,
-  saved_consents: Size,
-  saved_marks: Size,
+type Entry = point(PointLine) | consent(ConsentLine) | mark(MarkLine)
+
+// How many lines of each kind a tree takes.
+type LineCounts { points: Size, consents: Size, marks: Size }
+
+fn LineCounts.of(tree: Tree) -> LineCounts {
+  LineCounts { points: tree.points.size, consents: tree.consents.size, marks: tree.marks.size }
 }
 
-fn file_of(lesson: Path) -> Path { "{lesson}/.takeback/attempts.jsonl" }
+// The right to add to a lesson's journal, which one session has at a time.
+pub unique type Journal { log: io.Appender, saved: LineCounts }
 
-fn encode(number: Size, point: Point) -> Text {
+// The designer may keep the folder elsewhere, through a link.
+fn folder_of(lesson: Path) -> Path {
+  folder: Path = "{lesson}/{folder_name}"
+  folder.any_links()
+}
+
+fn file_of(lesson: Path) -> Path { "{folder_of(lesson)}/attempts.jsonl" }
+
+fn encode_point(number: Size, point: Point) -> Text {
   Turn { answer, reply } = point.turn
-  line = Line {
+  line = PointLine {
     point: number,
     parent: point.parent,
     answer,
@@ -64,7 +74,7 @@ fn whole_size(contents: [u8]) -> Size {
 
 type Damage { reason: Text }
 
-fn add_point(edit tree: Tree, line: Line) {
+fn add_point(edit tree: Tree, line: PointLine) {
   reply = Reply { text: line.reply, ending: line.ending }
   point = Point { parent: line.parent, turn: Turn { answer: line.answer, reply } }
   if line.point != tree.points.size or not can_follow(tree.points, point) {
@@ -89,19 +99,26 @@ fn add_mark(edit tree: Tree, line: MarkLine) {
   tree.add_mark(mark)
 }
 
-fn add_line(edit tree: Tree, text: [u8]) {
-  line = json.decode_saved<Line>(text) catch e {
-    consent = json.decode_saved<ConsentLine>(text) catch _ {
-      mark = json.decode_saved<MarkLine>(text) catch _ { fail Damage { reason: "{e}" } }
-      add_mark(edit tree, mark)
-      return
-    }
+fn decode_as<T: Json + Owned>(text: [u8]) -> T? {
+  json.decode_saved<T>(text) catch _ { return none }
+}
 
-    add_consent(edit tree, consent)
-    return
+// The kinds have different fields, so a line is of one at most. Most lines are points, so one
+// that's of no kind is reported as a bad point.
+fn decode_entry(text: [u8]) -> Entry {
+  :point(json.decode_saved<PointLine>(text)) catch e {
+    if decode_as<ConsentLine>(text) is some(line) { return :consent(line) }
+    if decode_as<MarkLine>(text) is some(line) { return :mark(line) }
+    fail Damage { reason: "{e}" }
   }
+}
 
-  add_point(edit tree, line)
+fn add_line(edit tree: Tree, text: [u8]) {
+  match decode_entry(text) {
+    :point(line) => add_point(edit tree, line)
+    :consent(line) => add_consent(edit tree, line)
+    :mark(line) => add_mark(edit tree, line)
+  }
 }
 
 fn decode(contents: [u8], file: Path) -> Tree {
@@ -137,7 +154,7 @@ pub fn Journal.open(lesson: Path) -> (Journal, Tree) {
 
   claim if succeeds { result.0.has_saved(result.1) }
 
-  io.make_folders("{lesson}/.takeback")
+  io.make_folders(folder_of(lesson))
   var log = io.open_appender(file_of(lesson), wait: 0s) catch io.Error { reason: :busy, .. } {
     fail Trouble { message: "another session is playing this lesson" }
   }
@@ -145,22 +162,15 @@ pub fn Journal.open(lesson: Path) -> (Journal, Tree) {
   contents = log.file.read_all()
   tree = decode(contents, file_of(lesson))
   log.cut_to(whole_size(contents))
-  journal = Journal {
-    log,
-    saved_points: tree.points.size,
-    saved_consents: tree.consents.size,
-    saved_marks: tree.marks.size,
-  }
-
-  (journal, tree)
+  (Journal { log, saved: LineCounts.of(tree) }, tree)
 }
 
 // Saves all that the tree has gained since the last call, and waits for the disk. The marks go
 // last, so that no branch is replaced by one that a crash could lose.
 pub fn Journal.catch_up(edit self, tree: Tree) {
-  spec new_points = tree.points.size - old @saved_points
-  spec new_consents = tree.consents.size - old @saved_consents
-  spec new_marks = tree.marks.size - old @saved_marks
+  spec new_points = tree.points.size - old @saved.points
+  spec new_consents = tree.consents.size - old @saved.consents
+  spec new_marks = tree.marks.size - old @saved.marks
   claim if succeeds and new_points >= 0 and new_consents >= 0 and new_marks >= 0 {
     @has_saved(tree)
       and io.Appender.add.calls.size == new_points + new_consents + new_marks
@@ -170,12 +180,10 @@ pub fn Journal.catch_up(edit self, tree: Tree) {
   // Only one line is ever unsynced, so a power cut can't keep one and lose another before it.
   claim before io.Appender.add(_, _) { io.Appender.add.calls.size == io.Appender.sync.calls.size }
 
-  for number in @saved_points..tree.points.size { @save_line(encode(number, tree.points[number])) }
-  for at in @saved_consents..tree.consents.size { @save_line(encode_consent(tree.consents[at])) }
-  for at in @saved_marks..tree.marks.size { @save_line(encode_mark(tree.marks[at])) }
-  @saved_points = tree.points.size
-  @saved_consents = tree.consents.size
-  @saved_marks = tree.marks.size
+  for at in @saved.points..tree.points.size { @save_line(encode_point(at, tree.points[at])) }
+  for at in @saved.consents..tree.consents.size { @save_line(encode_consent(tree.consents[at])) }
+  for at in @saved.marks..tree.marks.size { @save_line(encode_mark(tree.marks[at])) }
+  @saved = LineCounts.of(tree)
 }
 
 fn Journal.save_line(edit self, line: Str) {
@@ -184,7 +192,7 @@ fn Journal.save_line(edit self, line: Str) {
 }
 
 spec fn Journal.has_saved(self, tree: Tree) -> Bool {
-  @saved_points == tree.points.size
-    and @saved_consents == tree.consents.size
-    and @saved_marks == tree.marks.size
+  @saved.points == tree.points.size
+    and @saved.consents == tree.consents.size
+    and @saved.marks == tree.marks.size
 }
