@@ -1,5 +1,7 @@
 // The C side of warden.stet. See seccomp_unotify(2).
+#ifndef _GNU_SOURCE
 #define _GNU_SOURCE
+#endif
 #include "stet.h"
 #include <errno.h>
 #include <fcntl.h>
