@@ -1,4 +1,4 @@
-import ./fake_players { FakePlayers, record }
+import ./fake_players { FakePlayers, record, try_saying }
 import ./players { Players }
 import ./samples { turn }
 import ./session { Session }
@@ -119,7 +119,8 @@ test "no branch is brought back for a retake that doesn't hold" {
   expect accept(edit tree) == [(4, :kept(:does_not_hold))] and tree.standing_tips() == [4]
 }
 
-// The model below works from the ticket's words and the fake lesson's script, and plays no copy.
+// The model below works from the rules in README.md and NOTES.md and from the fake lesson's script.
+// It plays no copy, and is kept apart from the code that it checks.
 
 fn story_now(answers: [Answer]) -> List<Turn> {
   var turns = List<Turn>()
@@ -274,11 +275,7 @@ fn accept_and_compare(edit session: Session, choice: Choice, points: [Size]) {
 fn take_step(edit session: Session, step: Step) {
   (tips, changed) = (session.tree.tips(), changed_points(session.tree))
   match step {
-    :play(route) => for answer in routes[route].words() {
-      if session.live.phase is :waiting {
-        session.answer(answer, _ => {})
-      }
-    }
+    :play(route) => _ = try_saying(edit session, routes[route])
     :retake(choice) => session.retake(choice % session.tree.points.size, _ => {})
     :retake_anyway(choice) => session.retake_anyway(tips[choice % tips.size], _ => {})
     :accept_all => accept_and_compare(edit session, :all, changed)

@@ -90,14 +90,34 @@ pub FakePlayers is Players {
   }
 }
 
+// Gives these words as answers for as long as the player asks, and returns whether it took them
+// all. If it `is_slow`, the spares catch up after each.
+pub fn try_saying(edit session: Session, answers: Str, is_slow: Bool = false) -> Bool {
+  for answer in answers.words() {
+    if session.live.phase is not :waiting { return false }
+
+    session.answer(answer, _ => {})
+    while is_slow and session.tend_spares() {}
+  }
+
+  true
+}
+
+pub fn say(edit session: Session, answers: Str, is_slow: Bool = false) {
+  if not try_saying(edit session, answers, is_slow) { panic("the player ended too soon") }
+}
+
+// Opens a sitting, and gives it these answers.
+pub fn play(answers: Str, take tree: Tree = Tree.new(), is_slow: Bool = false) -> Session {
+  var session = Session.open(tree, _ => {})
+  say(edit session, answers, is_slow)
+  session
+}
+
 // Plays each branch in a sitting of its own.
 pub fn record(branches: [Str], take tree: Tree = Tree.new()) -> Tree {
   for branch in branches {
-    var session = Session.open(tree, _ => {})
-    for answer in branch.words() {
-      session.answer(answer, _ => {})
-    }
-
+    session = play(branch, tree)
     session.live.stop()
     tree = session.tree
   }

@@ -1,4 +1,4 @@
-import ./fake_players { FakePlayers, record }
+import ./fake_players { FakePlayers, play, record, say, try_saying }
 import ./players { Players }
 import ./samples { turn }
 import ./tree { Mark }
@@ -7,20 +7,8 @@ import ./variable { Pattern }
 
 with Players = FakePlayers {}
 
-fn Session.say(edit self, answers: Str) {
-  for answer in answers.words() {
-    @answer(answer, _ => {})
-  }
-}
-
 fn Session.recorded_turns(self) -> List<Turn> {
   @tree.path_to(@point).map(step => @tree.points[step].turn)
-}
-
-fn play(answers: Str, take tree: Tree = Tree.new()) -> Session {
-  var session = Session.open(tree, _ => {})
-  session.say(answers)
-  session
 }
 
 test "each answer and its reply is shown and recorded" {
@@ -42,7 +30,7 @@ test "going back starts another copy, and a new answer there makes a new branch"
   expect session.go(1) is none
   expect Players.running.values().map(fake => fake.answers) == [["a"]]
 
-  session.say("c")
+  say(edit session, "c")
   expect session.last_turn() == turn("c", "after a c>") and session.tree.tips() == [3, 4]
   expect session.go(3) is none and session.live.phase is :over
 }
@@ -54,7 +42,7 @@ test "a changed reply anywhere on the way keeps the designer where they were" {
   expect session.go(2) is some(found) and found.point == point
   expect session.point == 3 and Players.running.size == 1
 
-  session.say("d")
+  say(edit session, "d")
   expect session.last_turn() == turn("d", "after a b c d>")
 }
 
@@ -107,10 +95,10 @@ fn with_hidden_points() -> Session {
 
 test "a hidden point can be gone to or typed again, and a new one below it is an ordinary branch" {
   var session = with_hidden_points()
-  session.say("a b")
+  say(edit session, "a b")
   expect session.point == 2 and session.go(3) is none and session.tree.standing_tips() == [4]
 
-  session.say("e")
+  say(edit session, "e")
   expect session.tree.standing_tips() == [4, 5]
 }
 
@@ -160,7 +148,7 @@ fn Session.pick(self, choice: Few) -> Size { choice % @tree.points.size }
 
 fn Session.take_step(edit self, step: Step) {
   match step {
-    :answer(word) => if @live.phase is :waiting { @say(word.text) }
+    :answer(word) => _ = try_saying(edit self, word.text)
     :go(choice) => {
       (from, to) = (@point, @pick(choice))
       expected = model_divergence(@tree, to)
@@ -203,7 +191,7 @@ test "any sitting agrees with a model, whatever its spares are doing" (
 // The lesson isn't edited here, so a step either fails or finds no divergence.
 fn Session.take_risky_step(edit self, step: Step) {
   match step {
-    :answer(word) => if @live.phase is :waiting { @say(word.text) }
+    :answer(word) => _ = try_saying(edit self, word.text)
     :go(choice) => {
       (from, live_id, to) = (@point, @live.id, @pick(choice))
       divergence = @go(to) catch Trouble(_) {

@@ -1,4 +1,4 @@
-import ./fake_players { FakePlayers }
+import ./fake_players { FakePlayers, play }
 import ./players { Players }
 import ./samples { cafe, turn }
 import ./session { Session }
@@ -6,19 +6,7 @@ import ./tree { Point }
 
 with Players = FakePlayers { spare_count: 2 }
 
-// Gives each answer, and then lets the spares catch up.
-fn Session.say_slowly(edit self, answers: Str) {
-  for answer in answers.words() {
-    @answer(answer, _ => {})
-    while @tend_spares() {}
-  }
-}
-
-fn play_slowly(answers: Str) -> Session {
-  var session = Session.open(Tree.new(), _ => {})
-  session.say_slowly(answers)
-  session
-}
+fn play_slowly(answers: Str) -> Session { play(answers, is_slow: true) }
 
 test "the last point comes first, and then the nearest forks" {
   var tree = cafe()
